@@ -1,0 +1,13 @@
+# Notes
+
+## Open questions about the spec
+- **How far apart do witnesses have to be to "force" the radius to grow?** The spec doesn't say. Here they are one more item than the limit, each more than half the old radius from all the others. That keeps the radius under 8 times the best possible, but doesn't show that no other choice of landmarks could have kept the old radius: the items that were forgotten can't be chosen again.
+- **What kind of number is a distance?** Here it's a whole number, in a unit that the user chooses, since rounding makes most float distances break the triangle inequality, and then an item can end up just outside the radius.
+
+## Rules that must always hold
+1. Every item that I've ever added is within the reported radius of some landmark.
+2. Every landmark is an item that I added, and there are never more than my limit.
+3. The landmarks' counts add up to exactly the number of items that I added.
+4. The radius never shrinks. It grows only when a new item is outside it and there's no room for another landmark, and then I get witnesses: one more real item than my limit, all far from each other.
+5. The radius is never more than 8 times the best that any choice of that many landmarks could have.
+6. An item that's refused changes nothing.
