@@ -2,8 +2,14 @@
 
 pub module
 
-// The largest distance between two items. The radius stays under 4 times this, so it fits an Int.
+part merging
+
+// The farthest that an item may be from its nearest landmark. The radius stays under 4 times this,
+// so it fits in an Int.
 pub const max_distance = 1 << 60
+
+// The most landmarks that a cover may keep.
+pub type Limit = Int where it >= 1
 
 // An item that was kept, and the number of items that it stands for, itself included.
 pub data Landmark<Item: Owned + Copy> { item: Item, count: Int }
@@ -26,19 +32,24 @@ BadDistance is Shown {
 // What became of a new item.
 pub type Outcome =
   | covered(Nearest)  // It was within the radius, and was counted under its nearest landmark.
-  | kept              // It's now the last landmark.
+  | kept  // It's now the last landmark.
+  | grew  // There was no room for it, so the radius grew and some landmarks were merged.
 
 pub type Cover<Item: Owned + Copy> {
   distance: fn(Item, Item) -> Int,
+  pub readonly limit: Limit,
   pub readonly landmarks: List<Landmark<Item>> = [],  // The oldest is first.
   pub readonly radius: Int = 0,
   pub readonly seen: Int = 0,
 }
 
 // The distance must be the same in both directions, and obey the triangle inequality.
-pub fn Cover.new(take distance: fn(Item, Item) -> Int) -> Cover<Item> { Cover { distance } }
+pub fn Cover.new(limit: Limit, take distance: fn(Item, Item) -> Int) -> Cover<Item> {
+  Cover { distance, limit }
+}
 
 // Counts the item under its nearest landmark if that's within the radius, and otherwise keeps it.
+// If that makes one landmark too many, it grows the radius and merges the closest ones.
 pub fn Cover.add(edit self, item: Item) -> Outcome fails BadDistance {
   if @nearest(item) is some(found) and found.distance <= @radius {
     @landmarks[found.index].count += 1
@@ -50,21 +61,29 @@ pub fn Cover.add(edit self, item: Item) -> Outcome fails BadDistance {
   to_itself = @distance(item, item)
   if to_itself != 0 { fail :not_zero_to_itself(to_itself) }
 
-  @landmarks.push(Landmark { item, count: 1 })
+  newcomer = Landmark { item, count: 1 }
+  if @landmarks.size < @limit {
+    @landmarks.push(newcomer)
+    @seen += 1
+    return :kept
+  }
+
+  crowd = @landmarks + [newcomer]
+  gap = smallest_gap(crowd, @distance)
+  radius = grown_radius(@radius, gap)
+
+  // Merging within the gap makes room, and merging within half the radius keeps the survivors far
+  // enough apart to justify the next growth. Merging any more would throw examples away.
+  @landmarks = merged(crowd, max(gap, radius / 2), @distance)
+  @radius = radius
   @seen += 1
-  :kept
+  :grew
 }
 
 // Finds the landmark that's nearest to an item, without adding the item. The oldest wins a tie.
 // Returns none if there are no landmarks yet.
 pub fn Cover.nearest(self, item: Item) -> Nearest? fails BadDistance {
-  var best: Nearest? = none
-  for index, landmark in @landmarks {
-    distance = @distance(item, landmark.item)
-    if not (0 <= distance <= max_distance) { fail :out_of_range(distance) }
-    if best is some(found) and found.distance <= distance { continue }
-    best = Nearest { index, distance }
-  }
-
-  best
+  found = try nearest_of(@landmarks, item, @distance)
+  if not (0 <= found.distance <= max_distance) { fail :out_of_range(found.distance) }
+  found
 }

@@ -1,7 +1,7 @@
 fn along_line(a: Int, b: Int) -> Int { (a - b).abs() }
 
-fn cover_of(items: [Int]) -> Cover<Int> {
-  var cover = Cover<Int>.new(along_line)
+fn cover_of(limit: Limit, items: [Int]) -> Cover<Int> {
+  var cover = Cover<Int>.new(limit, along_line)
   for item in items { _ = cover.add(item) }
   cover
 }
@@ -12,13 +12,13 @@ fn Cover.pairs(self) -> List<(Item, Int)> {
 }
 
 test "an empty cover has no landmarks" {
-  cover = cover_of([])
+  cover = cover_of(3, [])
   expect cover.landmarks.is_empty() and cover.radius == 0 and cover.seen == 0
   expect cover.nearest(5) is none
 }
 
 test "a new item is kept, and a repeat is counted" {
-  var cover = cover_of([10])
+  var cover = cover_of(3, [10])
   expect cover.add(20) == :kept
   expect cover.add(20) == :covered(Nearest { index: 1, distance: 0 })
   expect cover.pairs() == [(10, 1), (20, 2)]
@@ -26,23 +26,64 @@ test "a new item is kept, and a repeat is counted" {
 }
 
 test "the nearest landmark is found, and the oldest wins a tie" {
-  cover = cover_of([30, 10, 20])
+  cover = cover_of(3, [30, 10, 20])
   expect cover.nearest(12) == Nearest { index: 1, distance: 2 }
   expect cover.nearest(15) == Nearest { index: 1, distance: 5 }
   expect cover.nearest(25) == Nearest { index: 0, distance: 5 }
 }
 
+test "the first radius is the distance between the closest two items" {
+  var cover = cover_of(3, [0, 100, 100, 107])
+  expect cover.add(200) == :grew
+  expect cover.radius == 7
+  expect cover.pairs() == [(0, 1), (100, 3), (200, 1)]
+}
+
+test "an item on the edge of the radius is covered, and one just past it isn't" {
+  var cover = cover_of(3, [0, 5, 10, 15])
+  expect cover.radius == 5 and cover.pairs() == [(0, 2), (10, 2)]
+  expect cover.add(-5) == :covered(Nearest { index: 0, distance: 5 })
+  expect cover.add(-6) == :kept
+  expect cover.radius == 5
+}
+
+test "the radius doubles as often as it takes to make room" {
+  var cover = cover_of(2, [0, 4, 100])
+  expect cover.radius == 4
+  expect cover.add(105) == :grew
+  expect cover.radius == 16 and cover.pairs() == [(0, 2), (100, 2)]
+  expect cover.add(117) == :grew
+  expect cover.radius == 64 and cover.pairs() == [(0, 2), (100, 3)]
+}
+
+test "one doubling is enough when two landmarks are within the old radius" {
+  var cover = cover_of(3, [0, 10, 100, 130, 155])
+  expect cover.radius == 40 and cover.pairs() == [(0, 2), (100, 1), (130, 2)]
+  expect cover.add(500) == :grew
+  expect cover.radius == 80 and cover.pairs() == [(0, 2), (100, 3), (500, 1)]
+}
+
+test "a single landmark stands for everything" {
+  cover = cover_of(1, [5, 6, 3, 1000])
+  expect cover.radius == 1024 and cover.pairs() == [(5, 4)]
+}
+
+test "the largest distances don't overflow the radius" {
+  cover = cover_of(1, [0, max_distance - 1, max_distance, -max_distance])
+  expect cover.radius == 4 * (max_distance - 1) and cover.pairs() == [(0, 4)]
+}
+
 test "an item that's too far away is refused, and changes nothing" {
-  var cover = cover_of([0, max_distance])
+  var cover = cover_of(each(2, 3), [0, max_distance])
   before = copy cover
-  expect cover.add(-1) fails :out_of_range(max_distance + 1)
+  expect cover.add(-max_distance - 1) fails :out_of_range(max_distance + 1)
   expect cover == before
 }
 
 fn signed_difference(a: Int, b: Int) -> Int { a - b }
 
 test "a negative distance is refused" {
-  var cover = Cover<Int>.new(signed_difference)
+  var cover = Cover<Int>.new(3, signed_difference)
   _ = cover.add(5)
   expect cover.add(3) fails :out_of_range(-2)
   expect cover.pairs() == [(5, 1)] and cover.seen == 1
@@ -53,7 +94,7 @@ fn similarity(a: Int, b: Int) -> Int {
 }
 
 test "a similarity isn't mistaken for a distance" {
-  var cover = Cover<Int>.new(similarity)
+  var cover = Cover<Int>.new(3, similarity)
   expect cover.add(5) fails :not_zero_to_itself(100)
   expect cover.landmarks.is_empty() and cover.seen == 0
 }
