@@ -35,12 +35,17 @@ pub type Outcome =
   | kept  // It's now the last landmark.
   | grew  // There was no room for it, so the radius grew and some landmarks were merged.
 
+// The reason for the radius: one more item than the limit, with no two closer than `gap`. However
+// landmarks were chosen, two of these items would have to share one.
+pub data Witnesses<Item: Owned + Copy> { items: List<Item>, gap: Int }
+
 pub type Cover<Item: Owned + Copy> {
   distance: fn(Item, Item) -> Int,
   pub readonly limit: Limit,
   pub readonly landmarks: List<Landmark<Item>> = [],  // The oldest is first.
   pub readonly radius: Int = 0,
   pub readonly seen: Int = 0,
+  pub readonly witnesses: Witnesses<Item>? = none,  // There are none while the radius is 0.
 }
 
 // The distance must be the same in both directions, and obey the triangle inequality.
@@ -76,6 +81,7 @@ pub fn Cover.add(edit self, item: Item) -> Outcome fails BadDistance {
   // enough apart to justify the next growth. Merging any more would throw examples away.
   @landmarks = merged(crowd, max(gap, radius / 2), @distance)
   @radius = radius
+  @witnesses = Witnesses { items: crowd.map(landmark => landmark.item), gap }
   @seen += 1
   :grew
 }
@@ -86,4 +92,10 @@ pub fn Cover.nearest(self, item: Item) -> Nearest? fails BadDistance {
   found = try nearest_of(@landmarks, item, @distance)
   if not (0 <= found.distance <= max_distance) { fail :out_of_range(found.distance) }
   found
+}
+
+// No `limit` landmarks could cover the items with a smaller radius than this, even if they were
+// chosen afterward and didn't have to be real items. The radius is at most 8 times this.
+pub fn Cover.lower_bound(self) -> Int {
+  if @witnesses is some(witnesses) { witnesses.gap.ceil_div(2) } else { 0 }
 }

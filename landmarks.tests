@@ -73,6 +73,24 @@ test "the largest distances don't overflow the radius" {
   expect cover.radius == 4 * (max_distance - 1) and cover.pairs() == [(0, 4)]
 }
 
+test "there are no witnesses until the radius grows" {
+  cover = cover_of(3, [0, 100, 107])
+  expect cover.witnesses is none and cover.lower_bound() == 0
+}
+
+test "the witnesses are the landmarks and the item that there was no room for" {
+  var cover = cover_of(3, [0, 100, 107, 200])
+  expect cover.witnesses == Witnesses { items: [0, 100, 107, 200], gap: 7 }
+  expect cover.lower_bound() == 4
+
+  // They stay until the radius grows again.
+  expect cover.add(3) is :covered(_)
+  expect cover.witnesses == Witnesses { items: [0, 100, 107, 200], gap: 7 }
+  expect cover.add(230) == :grew
+  expect cover.witnesses == Witnesses { items: [0, 100, 200, 230], gap: 30 }
+  expect cover.lower_bound() == 15
+}
+
 test "an item that's too far away is refused, and changes nothing" {
   var cover = cover_of(each(2, 3), [0, max_distance])
   before = copy cover
