@@ -1,0 +1,117 @@
+// Checks the rules in NOTES.md after every item, against a list of all the items so far.
+import landmarks { Cover }
+
+type Spot { x: i8, y: i8 }
+type Limit = Int where 1 <= it <= 5
+type Metric = streets | chessboard | columns | same_or_not | tree
+
+// These include a distance at which different items are 0 apart, and two in which most pairs tie.
+fn measure(a: Spot, b: Spot, metric: Metric) -> Int {
+  across = (Int(a.x) - Int(b.x)).abs()
+  down = (Int(a.y) - Int(b.y)).abs()
+  match metric {
+    :streets => across + down
+    :chessboard => max(across, down)
+    :columns => across
+    :same_or_not => if a == b { 0 } else { 1 }
+    :tree => List.filled_by(8, level => (a.x >> level) != (b.x >> level)).count(differs => differs)
+  }
+}
+
+fn expect_rules(cover: Cover<Spot>, limit: Limit, seen: [Spot], metric: Metric) {
+  kept = cover.landmarks
+  expect seen.all(item => kept.any(each => measure(item, each.item, metric) <= cover.radius))
+  expect kept.size <= limit and kept.all(each => seen.has(each.item))
+  expect kept.sum(each => each.count) == seen.size and cover.seen == seen.size
+  expect cover.radius <= 8 * cover.lower_bound()
+
+  // A count takes in every item that only this landmark covers, and none that it doesn't cover.
+  for landmark in kept {
+    near = seen.filter(item => measure(item, landmark.item, metric) <= cover.radius)
+    only_here = near.count(item => {
+      kept.count(each => measure(item, each.item, metric) <= cover.radius) == 1
+    })
+
+    expect max(only_here, 1) <= landmark.count <= near.size
+  }
+}
+
+fn expect_forced(before: Cover<Spot>, after: Cover<Spot>, seen: [Spot], metric: Metric) {
+  newest = seen[seen.size - 1]
+  expect before.landmarks.size == before.limit
+  expect before.landmarks.all(each => measure(newest, each.item, metric) > before.radius)
+  expect after.radius > before.radius
+  expect before.radius == 0 or any times in 1..10 { after.radius == before.radius << times }
+
+  witnesses = after.witnesses else panic("the radius grew without witnesses")
+  expect witnesses.items.size == before.limit + 1 and witnesses.items.all(item => seen.has(item))
+
+  var gaps = List<Int>()
+  for index, a in witnesses.items {
+    for b in witnesses.items[..index] { gaps.push(measure(a, b, metric)) }
+  }
+
+  expect gaps.min() == witnesses.gap and 2 * witnesses.gap > before.radius
+}
+
+fn checked_cover(limit: Limit, items: [Spot], metric: Metric) -> Cover<Spot> {
+  var cover = Cover<Spot>.new(limit, measure(_, _, metric))
+  for index, item in items {
+    before = copy cover
+    if cover.add(item) is :grew {
+      expect_forced(before, cover, items[..=index], metric)
+    } else {
+      expect cover.radius == before.radius and cover.witnesses == before.witnesses
+    }
+
+    expect_rules(cover, limit, items[..=index], metric)
+  }
+
+  cover
+}
+
+test "the rules hold after every item" (limit: Limit, items: [Spot], metric: Metric) {
+  _ = checked_cover(limit, items, metric)
+}
+
+// Items that drift outward make the radius grow most often, and move old items' landmarks the most.
+test "the rules hold for items that drift outward" (limit: Limit, items: [Spot], metric: Metric) {
+  origin = Spot { x: 0, y: 0 }
+  _ = checked_cover(limit, items.sorted_by(item => measure(item, origin, metric)), metric)
+}
+
+// The best radius on a line, where a landmark may be at any whole number. Each one covers as much
+// as it can, from the leftmost item that isn't covered yet.
+fn best_radius(limit: Limit, places: [Int]) -> Int {
+  var radius = 0
+  loop {
+    var needed = 0, covered_to = Int.min_value()
+    for place in places.sorted() {
+      if place > covered_to {
+        needed += 1
+        covered_to = place + 2 * radius
+      }
+    }
+
+    if needed <= limit { return radius }
+    radius += 1
+  }
+}
+
+fn expect_near_best(limit: Limit, items: [Spot]) {
+  cover = checked_cover(limit, items, :columns)
+  best = best_radius(limit, items.map(item => Int(item.x)))
+  expect cover.lower_bound() <= best <= cover.radius <= 8 * best
+}
+
+test "the best radius is between the lower bound and the radius" (limit: Limit, items: [Spot]) {
+  expect_near_best(limit, items)
+}
+
+test "every flow of five items among six places is near the best" {
+  places: [i8; 6] = [0, 1, 2, 4, 7, 16]
+  limit = each(1, 2, 3)
+  for flow in 0..6.pow(5) {
+    expect_near_best(limit, List.filled_by(5, at => Spot { x: places[flow / 6.pow(at) % 6], y: 0 }))
+  }
+}
