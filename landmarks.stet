@@ -99,3 +99,17 @@ pub fn Cover.nearest(self, item: Item) -> Nearest? fails BadDistance {
 pub fn Cover.lower_bound(self) -> Int {
   if @witnesses is some(witnesses) { witnesses.gap.ceil_div(2) } else { 0 }
 }
+
+// What `whole_units` returns for a length that isn't a distance. `add` refuses the item.
+pub const unmeasurable = -1
+
+// Turns a float length into a distance. Scale it first, so that 1 is too small to matter.
+//
+// Rounding errors make most float lengths break the triangle inequality slightly. So this rounds up
+// and then adds 1, which absorbs errors of up to a third of a unit in each length. A length of 0
+// stays 0, and should only be given for items that are in the same place.
+pub fn whole_units(length: F64) -> Int {
+  if length == 0.0 { return 0 }
+  units = length.ceil().to_int(1, max_distance - 1) else return unmeasurable
+  units + 1
+}

@@ -123,3 +123,38 @@ test "a refusal says what was wrong" {
   expect "{BadDistance.not_zero_to_itself(7)}"
     == "an item's distance to itself must be 0, but it was 7"
 }
+
+test "whole units round up and add one, except at zero" {
+  expect [0.0, -0.0, 1e-300, 1.0, 1.5].map(whole_units) == [0, 0, 2, 2, 3]
+  expect whole_units(F64(max_distance - 128)) == max_distance - 127
+}
+
+test "a length that can't be a distance is unmeasurable" {
+  expect whole_units(each(-0.5, F64(max_distance), F64.infinity(), 0.0 / 0.0)) == unmeasurable
+}
+
+fn in_thousandths(a: F64, b: F64) -> Int { whole_units((a - b).abs() * 1000.0) }
+
+test "whole units obey the triangle inequality where floats and plain rounding don't" {
+  var plain_breaks = 0
+  places = List.filled_by(30, tenths => F64(tenths) / 10.0)
+  for a in places {
+    for b in places {
+      for c in places {
+        expect in_thousandths(a, c) <= in_thousandths(a, b) + in_thousandths(b, c)
+        rounded = [(a, c), (a, b), (b, c)].map(((from, to)) => ((from - to).abs() * 1000.0).ceil())
+        if rounded[0] > rounded[1] + rounded[2] { plain_breaks += 1 }
+      }
+    }
+  }
+
+  expect plain_breaks > 0
+}
+
+test "an item that isn't a number is refused, even if it comes first" {
+  var cover = Cover<F64>.new(3, in_thousandths)
+  expect cover.add(0.0 / 0.0) fails :not_zero_to_itself(unmeasurable)
+  expect cover.add(1.5) == :kept
+  expect cover.add(0.0 / 0.0) fails :out_of_range(unmeasurable)
+  expect cover.pairs() == [(1.5, 1)] and cover.seen == 1
+}
