@@ -47,15 +47,33 @@ pub type Cover<Item: Owned + Copy> {
   pub readonly seen: Int = 0,
   pub readonly witnesses: Witnesses<Item>? = none,  // There are none while the radius is 0.
 }
+  claim @landmarks.size <= @limit
+  claim @landmarks.sum(landmark => landmark.count) == @seen
+  claim every landmark in @landmarks { landmark.count >= 1 }
+  claim 0 <= @radius < 4 * max_distance
+
+  // This is what makes the landmarks good witnesses, when the radius next has to grow.
+  claim are_farther_than(@landmarks, @radius / 2, @distance)
 
 // The distance must be the same in both directions, and obey the triangle inequality.
 pub fn Cover.new(limit: Limit, take distance: fn(Item, Item) -> Int) -> Cover<Item> {
+  claim result.limit == limit and result.seen == 0 and result.radius == 0
+  claim result.landmarks.is_empty()
+
   Cover { distance, limit }
 }
 
 // Counts the item under its nearest landmark if that's within the radius, and otherwise keeps it.
 // If that makes one landmark too many, it grows the radius and merges the closest ones.
 pub fn Cover.add(edit self, item: Item) -> Outcome fails BadDistance {
+  claim if fails { identical(self, old self) } else { @seen == old @seen + 1 }
+  claim @limit == old @limit and identical(@distance, old @distance)
+
+  // Landmarks are real items.
+  claim every landmark in @landmarks {
+    identical(landmark.item, item) or has_item(old @landmarks, landmark.item)
+  }
+
   if @nearest(item) is some(found) and found.distance <= @radius {
     @landmarks[found.index].count += 1
     @seen += 1
@@ -112,4 +130,21 @@ pub fn whole_units(length: F64) -> Int {
   if length == 0.0 { return 0 }
   units = length.ceil().to_int(1, max_distance - 1) else return unmeasurable
   units + 1
+}
+
+// The claims above are written in terms of these definitions, which are never compiled.
+
+spec fn has_item<Item: Owned + Copy>(landmarks: [Landmark<Item>], item: Item) -> Bool {
+  any landmark in landmarks { identical(landmark.item, item) }
+}
+
+// Whether every two landmarks are more than `gap` apart.
+spec fn are_farther_than<Item: Owned + Copy>(
+  landmarks: [Landmark<Item>],
+  gap: Int,
+  distance: fn(Item, Item) -> Int,
+) -> Bool {
+  every newer in 0..landmarks.size {
+    every older in 0..newer { distance(landmarks[newer].item, landmarks[older].item) > gap }
+  }
 }

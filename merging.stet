@@ -11,8 +11,22 @@ fn nearest_of<Item: Owned + Copy>(
   item: Item,
   distance: fn(Item, Item) -> Int,
 ) -> Nearest? {
+  claim (result is none) == landmarks.is_empty()
+  claim if result is some(found) {
+    found.index < landmarks.size
+      and found.distance == distance(item, landmarks[found.index].item)
+      and every landmark in landmarks { found.distance <= distance(item, landmark.item) }
+  }
+
   var best: Nearest? = none
   for index, landmark in landmarks {
+    invariant (best is none) == (index == 0)
+    invariant if best is some(found) {
+      found.index < index
+        and found.distance == distance(item, landmarks[found.index].item)
+        and every earlier in 0..index { found.distance <= distance(item, landmarks[earlier].item) }
+    }
+
     apart = distance(item, landmark.item)
     if best is some(found) and found.distance <= apart { continue }
     best = Nearest { index, distance: apart }
@@ -28,9 +42,19 @@ fn smallest_gap<Item: Owned + Copy>(
 ) -> Int {
   require crowd.size >= 2
 
+  claim are_farther_than(crowd, result - 1, distance)
+  claim not are_farther_than(crowd, result, distance)
+
   var gap = distance(crowd[1].item, crowd[0].item)
   for newer in 2..crowd.size {
+    invariant are_farther_than(crowd[..newer], gap - 1, distance)
+    invariant not are_farther_than(crowd, gap, distance)
+
     for older in 0..newer {
+      invariant are_farther_than(crowd[..newer], gap - 1, distance)
+      invariant every at in 0..older { distance(crowd[newer].item, crowd[at].item) >= gap }
+      invariant not are_farther_than(crowd, gap, distance)
+
       gap = min(gap, distance(crowd[newer].item, crowd[older].item))
     }
   }
@@ -42,11 +66,19 @@ fn smallest_gap<Item: Owned + Copy>(
 // landmark of an item that may already be a whole radius away, so the radius has to grow by `gap`.
 // A radius of 0 can't be doubled, and becomes the gap.
 fn grown_radius(radius: Int, gap: Int) -> Int {
-  require radius >= 0, 1 <= gap <= max_distance
+  require radius >= 0, 1 <= gap <= max_distance, radius < 2 * gap
+
+  claim radius + gap <= result < 4 * gap and result >= 2 * radius
+  claim terminates
 
   if radius == 0 { return gap }
   var grown = radius
-  while grown - radius < gap { grown *= 2 }
+  while grown - radius < gap {
+    invariant grown == radius or 2 * radius <= grown < 4 * gap
+
+    grown *= 2
+  }
+
   grown
 }
 
@@ -57,8 +89,27 @@ fn merged<Item: Owned + Copy>(
   reach: Int,
   distance: fn(Item, Item) -> Int,
 ) -> List<Landmark<Item>> {
+  claim result.sum(landmark => landmark.count) == crowd.sum(landmark => landmark.count)
+  claim if every landmark in crowd { landmark.count >= 1 } {
+    every landmark in result { landmark.count >= 1 }
+  }
+
+  claim every landmark in result { has_item(crowd, landmark.item) }
+  claim are_farther_than(result, reach, distance)
+  claim result.size <= crowd.size
+  claim result.size < crowd.size or are_farther_than(crowd, reach, distance)
+
   var survivors = List<Landmark<Item>>()
-  for landmark in crowd {
+  for at, landmark in crowd {
+    invariant survivors.sum(each => each.count) == crowd[..at].sum(each => each.count)
+    invariant if every each in crowd { each.count >= 1 } {
+      every each in survivors { each.count >= 1 }
+    }
+
+    invariant every survivor in survivors { has_item(crowd, survivor.item) }
+    invariant are_farther_than(survivors, reach, distance)
+    invariant survivors.size < at or identical(survivors, crowd[..at])
+
     if nearest_of(survivors, landmark.item, distance) is some(found) and found.distance <= reach {
       survivors[found.index].count += landmark.count
     } else {
