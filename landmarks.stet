@@ -40,7 +40,7 @@ pub type Outcome =
 pub data Witnesses<Item: Owned + Copy> { items: List<Item>, gap: Int }
 
 pub type Cover<Item: Owned + Copy> {
-  distance: fn(Item, Item) -> Int,
+  pub readonly distance: fn(Item, Item) -> Int,
   pub readonly limit: Limit,
   pub readonly landmarks: List<Landmark<Item>> = [],  // The oldest is first.
   pub readonly radius: Int = 0,
@@ -55,6 +55,13 @@ pub type Cover<Item: Owned + Copy> {
   // This is what makes the landmarks good witnesses, when the radius next has to grow.
   claim are_farther_than(@landmarks, @radius / 2, @distance)
 
+  claim (@witnesses is none) == (@radius == 0)
+  claim if @witnesses is some(witnesses) {
+    witnesses.items.size == @limit + 1
+      and witnesses.gap <= @radius < 4 * witnesses.gap
+      and are_apart(witnesses.items, witnesses.gap, @distance)
+  }
+
 // The distance must be the same in both directions, and obey the triangle inequality.
 pub fn Cover.new(limit: Limit, take distance: fn(Item, Item) -> Int) -> Cover<Item> {
   claim result.limit == limit and result.seen == 0 and result.radius == 0
@@ -66,12 +73,34 @@ pub fn Cover.new(limit: Limit, take distance: fn(Item, Item) -> Int) -> Cover<It
 // Counts the item under its nearest landmark if that's within the radius, and otherwise keeps it.
 // If that makes one landmark too many, it grows the radius and merges the closest ones.
 pub fn Cover.add(edit self, item: Item) -> Outcome fails BadDistance {
+  spec was_covered = covers(old @landmarks, old @radius, item, old @distance)
+
   claim if fails { identical(self, old self) } else { @seen == old @seen + 1 }
   claim @limit == old @limit and identical(@distance, old @distance)
 
   // Landmarks are real items.
   claim every landmark in @landmarks {
     identical(landmark.item, item) or has_item(old @landmarks, landmark.item)
+  }
+
+  // An item is refused only for a bad distance, and the radius grows only when it has to.
+  claim if can_measure(old @landmarks, item, @distance) { succeeds }
+  claim if succeeds {
+    match result {
+      :covered(_) => was_covered
+      :kept => not was_covered and old @landmarks.size < @limit
+      :grew => not was_covered and old @landmarks.size == @limit
+    }
+  }
+
+  claim if succeeds and result is :grew {
+    @radius > old @radius
+      and @radius >= 2 * old @radius
+      and @witnesses is some(witnesses)
+      and 2 * witnesses.gap > old @radius
+      and identical(witnesses.items, (old @landmarks).map(landmark => landmark.item) + [item])
+  } else {
+    @radius == old @radius and identical(@witnesses, old @witnesses)
   }
 
   if @nearest(item) is some(found) and found.distance <= @radius {
@@ -115,6 +144,8 @@ pub fn Cover.nearest(self, item: Item) -> Nearest? fails BadDistance {
 // No `limit` landmarks could cover the items with a smaller radius than this, even if they were
 // chosen afterward and didn't have to be real items. The radius is at most 8 times this.
 pub fn Cover.lower_bound(self) -> Int {
+  claim result <= @radius <= 8 * result
+
   if @witnesses is some(witnesses) { witnesses.gap.ceil_div(2) } else { 0 }
 }
 
@@ -132,9 +163,30 @@ pub fn whole_units(length: F64) -> Int {
   units + 1
 }
 
-// The claims above are written in terms of these definitions, which are never compiled.
+// The claims above are written in terms of these definitions, which are never compiled. They take a
+// Cover's fields, since an importer's proof mistakes a spec method that measures for a recursion.
 
-spec fn has_item<Item: Owned + Copy>(landmarks: [Landmark<Item>], item: Item) -> Bool {
+// Whether the item is within the radius of some landmark.
+pub spec fn covers<Item: Owned + Copy>(
+  landmarks: [Landmark<Item>],
+  radius: Int,
+  item: Item,
+  distance: fn(Item, Item) -> Int,
+) -> Bool {
+  any landmark in landmarks { distance(item, landmark.item) <= radius }
+}
+
+// Whether the item is 0 from itself, and its distance to each landmark is in range.
+pub spec fn can_measure<Item: Owned + Copy>(
+  landmarks: [Landmark<Item>],
+  item: Item,
+  distance: fn(Item, Item) -> Int,
+) -> Bool {
+  distance(item, item) == 0
+    and every landmark in landmarks { 0 <= distance(item, landmark.item) <= max_distance }
+}
+
+pub spec fn has_item<Item: Owned + Copy>(landmarks: [Landmark<Item>], item: Item) -> Bool {
   any landmark in landmarks { identical(landmark.item, item) }
 }
 
@@ -146,5 +198,16 @@ spec fn are_farther_than<Item: Owned + Copy>(
 ) -> Bool {
   every newer in 0..landmarks.size {
     every older in 0..newer { distance(landmarks[newer].item, landmarks[older].item) > gap }
+  }
+}
+
+// Whether no two items are closer than `gap`.
+pub spec fn are_apart<Item: Owned + Copy>(
+  items: [Item],
+  gap: Int,
+  distance: fn(Item, Item) -> Int,
+) -> Bool {
+  every newer in 0..items.size {
+    every older in 0..newer { distance(items[newer], items[older]) >= gap }
   }
 }
