@@ -78,6 +78,16 @@ pub fn Cover.add(edit self, item: Item) -> Outcome fails BadDistance {
   claim if fails { identical(self, old self) } else { @seen == old @seen + 1 }
   claim @limit == old @limit and identical(@distance, old @distance)
 
+  // The new item is covered, and so is everything that was covered before.
+  claim if succeeds { covers(@landmarks, @radius, item, @distance) }
+  claim if obeys_triangle_inequality(@distance) {
+    every other: Item {
+      if covers(old @landmarks, old @radius, other, @distance) {
+        covers(@landmarks, @radius, other, @distance)
+      }
+    }
+  }
+
   // Landmarks are real items.
   claim every landmark in @landmarks {
     identical(landmark.item, item) or has_item(old @landmarks, landmark.item)
@@ -174,6 +184,14 @@ pub spec fn covers<Item: Owned + Copy>(
   distance: fn(Item, Item) -> Int,
 ) -> Bool {
   any landmark in landmarks { distance(item, landmark.item) <= radius }
+}
+
+pub spec fn obeys_triangle_inequality<Item: Owned + Copy>(distance: fn(Item, Item) -> Int) -> Bool {
+  every a: Item {
+    every b: Item {
+      every c: Item { distance(a, c) <= distance(a, b) + distance(b, c) }
+    }
+  }
 }
 
 // Whether the item is 0 from itself, and its distance to each landmark is in range.

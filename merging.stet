@@ -95,6 +95,10 @@ fn merged<Item: Owned + Copy>(
   }
 
   claim every landmark in result { has_item(crowd, landmark.item) }
+  claim every landmark in crowd {
+    has_item(result, landmark.item) or covers(result, reach, landmark.item, distance)
+  }
+
   claim are_farther_than(result, reach, distance)
   claim result.size <= crowd.size
   claim result.size < crowd.size or are_farther_than(crowd, reach, distance)
@@ -107,6 +111,11 @@ fn merged<Item: Owned + Copy>(
     }
 
     invariant every survivor in survivors { has_item(crowd, survivor.item) }
+    invariant every earlier in 0..at {
+      has_item(survivors, crowd[earlier].item)
+        or covers(survivors, reach, crowd[earlier].item, distance)
+    }
+
     invariant are_farther_than(survivors, reach, distance)
     invariant survivors.size < at or identical(survivors, crowd[..at])
 
