@@ -1,0 +1,87 @@
+// The rules about a whole flow of items. This file is only here for its proofs.
+import ./landmarks { Cover, Limit, covers, max_distance, obeys_triangle_inequality }
+
+// Adds every item to a new cover, and returns it with the items that weren't refused. The items are
+// Ints, which can stand for any others, since nothing is known about the distance function.
+pub fn cover_flow(
+  limit: Limit,
+  flow: [Int],
+  take distance: fn(Int, Int) -> Int,
+) -> (Cover<Int>, List<Int>) {
+  spec cover = result.0
+  spec added = result.1
+  spec is_in_range = every a: Int {
+    (old distance)(a, a) == 0 and every b: Int { 0 <= (old distance)(a, b) <= max_distance }
+  }
+
+  claim if is_in_range { added == flow }
+
+  claim if obeys_triangle_inequality(old distance) {
+    every item in added {
+      any landmark in cover.landmarks { (old distance)(item, landmark.item) <= cover.radius }
+    }
+  }
+
+  claim cover.landmarks.size <= limit
+  claim every landmark in cover.landmarks { added.has(landmark.item) }
+  claim cover.landmarks.sum(landmark => landmark.count) == added.size
+  claim if cover.witnesses is some(witnesses) {
+    every item in witnesses.items { added.has(item) }
+  }
+
+  var so_far = Cover<Int>.new(limit, distance), accepted = List<Int>()
+  for at, item in flow {
+    invariant if is_in_range { accepted == flow[..at] }
+    invariant so_far.limit == limit and identical(so_far.distance, old distance)
+    invariant so_far.seen == accepted.size
+    invariant every landmark in so_far.landmarks { accepted.has(landmark.item) }
+    invariant if so_far.witnesses is some(witnesses) {
+      every each in witnesses.items { accepted.has(each) }
+    }
+
+    invariant if obeys_triangle_inequality(so_far.distance) {
+      every each in accepted {
+        covers(so_far.landmarks, so_far.radius, each, so_far.distance)
+      }
+    }
+
+    _ = so_far.add(item) catch _ { continue }
+    accepted.push(item)
+  }
+
+  (so_far, accepted)
+}
+
+// However at most `limit` centers are chosen, they need a radius of at least the lower bound to
+// cover the witnesses. So the cover's radius is at most 8 times theirs.
+pub proof fn no_choice_is_much_better(cover: Cover<Int>, centers: [Int], radius: Int) {
+  require obeys_triangle_inequality(cover.distance)
+  require every a: Int {
+    every b: Int { cover.distance(a, b) == cover.distance(b, a) }
+  }
+
+  require centers.size <= cover.limit, radius >= 0
+  require if cover.witnesses is some(witnesses) {
+    every item in witnesses.items {
+      any center in centers { cover.distance(item, center) <= radius }
+    }
+  }
+
+  claim cover.lower_bound() <= radius and cover.radius <= 8 * radius
+
+  if cover.witnesses is some(witnesses) and 2 * radius < witnesses.gap {
+    items = witnesses.items
+
+    // No center would be near two witnesses, so there would be too few centers.
+    pigeonhole_in_range(
+      range_list(0, items.size),
+      at => center_for(items.get(at) else 0, centers, radius, cover.distance),
+      0,
+      centers.size,
+    )
+  }
+}
+
+spec fn center_for(item: Int, centers: [Int], radius: Int, distance: fn(Int, Int) -> Int) -> Int {
+  centers.find_where(center => distance(item, center) <= radius) else centers.size
+}
