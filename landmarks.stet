@@ -103,6 +103,20 @@ pub fn Cover.add(edit self, item: Item) -> Outcome fails BadDistance {
     }
   }
 
+  // Unless the radius grows, just one landmark changes.
+  claim if succeeds and result is :covered(found) {
+    is_nearest(found, old @landmarks, item, @distance)
+      and @landmarks.size == old @landmarks.size
+      and every index, before in old @landmarks {
+        identical(@landmarks[index].item, before.item)
+          and @landmarks[index].count == before.count + if index == found.index { 1 } else { 0 }
+      }
+  }
+
+  claim if succeeds and result is :kept {
+    identical(@landmarks, old @landmarks + [Landmark { item, count: 1 }])
+  }
+
   claim if succeeds and result is :grew {
     @radius > old @radius
       and @radius >= 2 * old @radius
@@ -146,6 +160,12 @@ pub fn Cover.add(edit self, item: Item) -> Outcome fails BadDistance {
 // Finds the landmark that's nearest to an item, without adding the item. The oldest wins a tie.
 // Returns none if there are no landmarks yet.
 pub fn Cover.nearest(self, item: Item) -> Nearest? fails BadDistance {
+  claim if can_measure(@landmarks, item, @distance) { succeeds }
+  claim if succeeds { (result is none) == @landmarks.is_empty() }
+  claim if succeeds and result is some(found) {
+    is_nearest(found, @landmarks, item, @distance) and 0 <= found.distance <= max_distance
+  }
+
   found = try nearest_of(@landmarks, item, @distance)
   if not (0 <= found.distance <= max_distance) { fail :out_of_range(found.distance) }
   found
@@ -202,6 +222,18 @@ pub spec fn can_measure<Item: Owned + Copy>(
 ) -> Bool {
   distance(item, item) == 0
     and every landmark in landmarks { 0 <= distance(item, landmark.item) <= max_distance }
+}
+
+// Whether `found` gives a landmark and the item's distance to it, and no landmark is nearer.
+pub spec fn is_nearest<Item: Owned + Copy>(
+  found: Nearest,
+  landmarks: [Landmark<Item>],
+  item: Item,
+  distance: fn(Item, Item) -> Int,
+) -> Bool {
+  found.index < landmarks.size
+    and found.distance == distance(item, landmarks[found.index].item)
+    and every landmark in landmarks { found.distance <= distance(item, landmark.item) }
 }
 
 pub spec fn has_item<Item: Owned + Copy>(landmarks: [Landmark<Item>], item: Item) -> Bool {

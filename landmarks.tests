@@ -63,6 +63,12 @@ test "one doubling is enough when two landmarks are within the old radius" {
   expect cover.radius == 80 and cover.pairs() == [(0, 2), (100, 3), (500, 1)]
 }
 
+test "a merged landmark's count goes to the nearest older survivor, and not the first in reach" {
+  var cover = cover_of(4, [0, 10, 500, 1000, 1030])
+  expect cover.add(1018) == :grew
+  expect cover.radius == 40 and cover.pairs() == [(0, 2), (500, 1), (1000, 1), (1030, 2)]
+}
+
 test "a single landmark stands for everything" {
   cover = cover_of(1, [5, 6, 3, 1000])
   expect cover.radius == 1024 and cover.pairs() == [(5, 4)]

@@ -12,20 +12,12 @@ fn nearest_of<Item: Owned + Copy>(
   distance: fn(Item, Item) -> Int,
 ) -> Nearest? {
   claim (result is none) == landmarks.is_empty()
-  claim if result is some(found) {
-    found.index < landmarks.size
-      and found.distance == distance(item, landmarks[found.index].item)
-      and every landmark in landmarks { found.distance <= distance(item, landmark.item) }
-  }
+  claim if result is some(found) { is_nearest(found, landmarks, item, distance) }
 
   var best: Nearest? = none
   for index, landmark in landmarks {
     invariant (best is none) == (index == 0)
-    invariant if best is some(found) {
-      found.index < index
-        and found.distance == distance(item, landmarks[found.index].item)
-        and every earlier in 0..index { found.distance <= distance(item, landmarks[earlier].item) }
-    }
+    invariant if best is some(found) { is_nearest(found, landmarks[..index], item, distance) }
 
     apart = distance(item, landmark.item)
     if best is some(found) and found.distance <= apart { continue }
