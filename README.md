@@ -1,3 +1,83 @@
 # landmarks
 
-A Stet package that keeps a fixed number of real items from an endless flow, so that everything seen lies within a known distance of one of them.
+A Stet package that keeps a fixed number of real items from an endless flow, so that everything seen lies within a known distance of one of them. Give it messages, shapes, locations or anything else with a distance function, and it gives you a few examples that leave nothing unrepresented.
+
+An item that's within the *radius* of a landmark is counted and forgotten, and any other becomes a landmark. When that makes one too many, the radius doubles until some landmarks can be merged, and the items that forced this are kept as *witnesses*.
+
+## Using it
+
+Add it to a program with `stet add PATH/TO/THIS/FOLDER acme/landmarks`, choosing any scope for `acme`.
+
+```stet
+import acme/landmarks { Cover }
+
+fn degrees_apart(a: Int, b: Int) -> Int { (a - b).abs() }
+
+fn main() {
+  var cover = Cover<Int>.new(3, degrees_apart)
+  for reading in [20, 21, 20, 23, 90, 22, -40, 19] { _ = cover.add(reading) }
+
+  for landmark in cover.landmarks { Console.print("{landmark.item} stands for {landmark.count}") }
+  Console.print("radius {cover.radius}, and no choice could beat {cover.lower_bound()}")
+  if cover.witnesses is some(witnesses) {
+    Console.print("{witnesses.items} are at least {witnesses.gap} apart")
+  }
+}
+```
+```
+20 stands for 6
+90 stands for 1
+-40 stands for 1
+radius 4, and no choice could beat 2
+[20, 23, 90, -40] are at least 3 apart
+```
+
+| Call or field | What it gives |
+|-|-|
+| `Cover<Item>.new(limit, distance)` | An empty cover that keeps at most `limit` landmarks, which is at least 1. |
+| `add(item)` | `:covered(nearest)`, `:kept` as a new landmark, or `:grew` if the radius had to grow. |
+| `nearest(item)` | The `index` of the item's nearest landmark and its `distance`, without adding it. |
+| `landmarks` | Each landmark's `item` and `count`, oldest first. A growth changes their positions. |
+| `radius`, `seen` | The covering radius, and the number of items added. |
+| `witnesses` | `limit + 1` real `items`, no two closer than `gap`. It's none while the radius is 0. |
+| `lower_bound()` | Half that gap, rounded up. No `limit` landmarks could have a smaller radius. |
+
+An item costs at most `limit + 1` distances. A growth costs about `limit` squared more, and happens at most 62 times. The cover holds at most `2 * limit + 1` items between calls, however many it has seen.
+
+### The distance function
+
+It's a named function that returns an Int, and may have stored arguments, as in `weighted(_, _, weights)`. It has to be 0 from an item to itself, be the same in both directions, and obey the triangle inequality: going from a to c is never farther than going by way of b. A squared distance doesn't, and nor does cosine distance. **The package can't check the last two,** and without them the radius and the lower bound can be wrong.
+
+`add` fails with `BadDistance`, and changes nothing, if the nearest landmark's distance is negative or over 2^60, or if an item that it would keep isn't 0 from itself.
+
+For a float length, pick a unit that's too small to matter, and call `whole_units`. It adds less than 2 units, which absorbs the rounding errors that would break the triangle inequality. It turns NaN or infinity into -1, so that the item is refused.
+
+```stet
+import acme/landmarks { whole_units }
+
+data Point { x: F64, y: F64 }  // in meters
+
+fn millimeters_apart(a: Point, b: Point) -> Int {
+  whole_units((a.x - b.x).hypot(a.y - b.y) * 1000.0)
+}
+```
+
+## Demos
+
+    stet build demo/places.stet -o tmp/places && tmp/places
+    stet build demo/messages.stet -o tmp/messages && tmp/messages < SPEC.md
+
+The first summarizes a million made-up locations. The second picks examples from the lines that you give it, such as a log's. Each takes about a second for a million items.
+
+## What's proved
+
+These hold for any flow, limit and distance function. The prover checks them with Ints as the items, and again for the demos' types.
+
+- Every item that was added is within the radius of some landmark, if the distance obeys the triangle inequality.
+- Landmarks are items that were added, there are never more than the limit, and their counts add up to the number of items added.
+- An item that's already covered is counted under its nearest landmark.
+- The radius never shrinks. It grows only for an item that's outside it when there's no room for another landmark, and then it at least doubles. The witnesses are then `limit + 1` items that were added, each more than half the old radius from the others.
+- If the distance is also the same in both directions, no `limit` centers, real items or not, can cover the items with a radius under `lower_bound()`. The radius is at most 8 times that.
+- An item is never refused if it's 0 from itself and its distances to the landmarks are in range. A refused item changes nothing.
+
+These are only tested: that a merged landmark's count goes to the right survivor, that the radius grows by exact doublings, that some two witnesses are exactly `gap` apart, that the oldest landmark wins a tie, and all of `whole_units`. The costs above aren't proved either. A count's overflow, after 2^63 items, is checked at run time.
