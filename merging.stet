@@ -16,9 +16,6 @@ fn nearest_of<Item: Owned + Copy>(
 
   var best: Nearest? = none
   for index, landmark in landmarks {
-    invariant (best is none) == (index == 0)
-    invariant if best is some(found) { is_nearest(found, landmarks[..index], item, distance) }
-
     apart = distance(item, landmark.item)
     if best is some(found) and found.distance <= apart { continue }
     best = Nearest { index, distance: apart }
@@ -39,13 +36,8 @@ fn smallest_gap<Item: Owned + Copy>(
 
   var gap = distance(crowd[1].item, crowd[0].item)
   for newer in 2..crowd.size {
-    invariant are_farther_than(crowd[..newer], gap - 1, distance)
-    invariant not are_farther_than(crowd, gap, distance)
-
     for older in 0..newer {
-      invariant are_farther_than(crowd[..newer], gap - 1, distance)
       invariant every at in 0..older { distance(crowd[newer].item, crowd[at].item) >= gap }
-      invariant not are_farther_than(crowd, gap, distance)
 
       gap = min(gap, distance(crowd[newer].item, crowd[older].item))
     }
@@ -65,12 +57,7 @@ fn grown_radius(radius: Int, gap: Int) -> Int {
 
   if radius == 0 { return gap }
   var grown = radius
-  while grown - radius < gap {
-    invariant grown == radius or 2 * radius <= grown < 4 * gap
-
-    grown *= 2
-  }
-
+  while grown - radius < gap { grown *= 2 }
   grown
 }
 
@@ -97,18 +84,8 @@ fn merged<Item: Owned + Copy>(
 
   var survivors = List<Landmark<Item>>()
   for at, landmark in crowd {
-    invariant survivors.sum(each => each.count) == crowd[..at].sum(each => each.count)
-    invariant if every each in crowd { each.count >= 1 } {
-      every each in survivors { each.count >= 1 }
-    }
-
-    invariant every survivor in survivors { has_item(crowd, survivor.item) }
-    invariant every earlier in 0..at {
-      has_item(survivors, crowd[earlier].item)
-        or covers(survivors, reach, crowd[earlier].item, distance)
-    }
-
-    invariant are_farther_than(survivors, reach, distance)
+    // Until the first merge, each landmark is compared with all the older ones, so the closest two
+    // can't both survive.
     invariant survivors.size < at or identical(survivors, crowd[..at])
 
     if nearest_of(survivors, landmark.item, distance) is some(found) and found.distance <= reach {

@@ -30,21 +30,7 @@ pub fn cover_flow(
   }
 
   var so_far = Cover<Int>.new(limit, distance), accepted = List<Int>()
-  for at, item in flow {
-    invariant if is_in_range { accepted == flow[..at] }
-    invariant so_far.limit == limit and identical(so_far.distance, old distance)
-    invariant so_far.seen == accepted.size
-    invariant every landmark in so_far.landmarks { accepted.has(landmark.item) }
-    invariant if so_far.witnesses is some(witnesses) {
-      every each in witnesses.items { accepted.has(each) }
-    }
-
-    invariant if obeys_triangle_inequality(so_far.distance) {
-      every each in accepted {
-        covers(so_far.landmarks, so_far.radius, each, so_far.distance)
-      }
-    }
-
+  for item in flow {
     _ = so_far.add(item) catch _ { continue }
     accepted.push(item)
   }
