@@ -75,7 +75,7 @@ These hold for any flow, limit and distance function. The prover checks them wit
 
 - Every item that was added is within the radius of some landmark, if the distance obeys the triangle inequality.
 - Landmarks are items that were added, there are never more than the limit, and their counts add up to the number of items added.
-- An item that's already covered is counted under its nearest landmark.
+- An added item that was already covered is counted under its nearest landmark.
 - The radius never shrinks. It grows only for an item that's outside it when there's no room for another landmark, and then it at least doubles. The witnesses are then `limit + 1` items that were added, each more than half the old radius from the others.
 - If the distance is also the same in both directions, no `limit` centers, real items or not, can cover the items with a radius under `lower_bound()`. The radius is at most 8 times that.
 - An item is never refused if it's 0 from itself and its distances to the landmarks are in range. A refused item changes nothing.
