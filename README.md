@@ -65,7 +65,7 @@ fn millimeters_apart(a: Point, b: Point) -> Int {
 ## Demos
 
     stet build demo/places.stet -o tmp/places && tmp/places
-    stet build demo/messages.stet -o tmp/messages && tmp/messages < SPEC.md
+    stet build demo/messages.stet -o tmp/messages && tmp/messages < demo/sample.log
 
 The first summarizes a million made-up locations. The second picks examples from the lines that you give it, such as a log's. Each takes about a second for a million items.
 
