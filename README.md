@@ -50,7 +50,7 @@ It's a named function that returns an Int, and may have stored arguments, as in 
 
 `add` fails with `BadDistance`, and changes nothing, if the nearest landmark's distance is negative or over 2^60, or if an item that it would keep isn't 0 from itself.
 
-For a float length, pick a unit that's too small to matter, and call `whole_units`. It adds less than 2 units, which absorbs the rounding errors that would break the triangle inequality. It turns NaN or infinity into -1, so that the item is refused.
+For a float length, pick a unit that's too small to matter, and call `whole_units`. It adds less than 2 units, which absorbs an error of up to a third of a unit in each length, so that rounding doesn't break the triangle inequality. Errors grow with the length, so it only accepts lengths up to `max_length`, which is 2^48 units, or 281 million km in millimeters. Up to there, a formula that's right to 1 part in 10^15 is good enough, and a rougher one needs a larger unit. A length that's longer, negative or NaN becomes -1, so that the item is refused. Give a length of 0 only for items that are in the same place.
 
 ```stet
 import acme/landmarks { whole_units }
@@ -79,5 +79,6 @@ These hold for any flow, limit and distance function. The prover checks them wit
 - The radius never shrinks. It grows only for an item that's outside it when there's no room for another landmark, and then it at least doubles. The witnesses are then `limit + 1` items that were added, each more than half the old radius from the others.
 - If the distance is also the same in both directions, no `limit` centers, real items or not, can cover the items with a radius under `lower_bound()`. The radius is at most 8 times that.
 - An item is never refused if it's 0 from itself and its distances to the landmarks are in range. A refused item changes nothing.
+- `whole_units` accepts exactly the lengths from 0 to 2^48. It keeps 0, and rounds any other up and adds 1. If one length is at most a unit longer than two others together, and neither of those is 0, their distances obey the triangle inequality. That your formula is so accurate is up to you.
 
-These are only tested: that a merged landmark's count goes to the right survivor, that the radius grows by exact doublings, that some two witnesses are exactly `gap` apart, that the oldest landmark wins a tie, and all of `whole_units`. The costs above aren't proved either. A count's overflow, after 2^63 items, is checked at run time.
+These are only tested: that a merged landmark's count goes to the right survivor, that the radius grows by exact doublings, that some two witnesses are exactly `gap` apart, and that the oldest landmark wins a tie. The costs above aren't proved either. A count's overflow, after 2^63 items, is checked at run time.

@@ -182,15 +182,25 @@ pub fn Cover.lower_bound(self) -> Int {
 // What `whole_units` returns for a length that isn't a distance. `add` refuses the item.
 pub const unmeasurable = -1
 
+// The longest length that `whole_units` accepts. A float's rounding errors grow with its size, and
+// up to here an error of 1 part in 10^15, or about nine roundings, is under a third of a unit.
+pub const max_length = 1 << 48
+
 // Turns a float length into a distance. Scale it first, so that 1 is too small to matter.
 //
 // Rounding errors make most float lengths break the triangle inequality slightly. So this rounds up
 // and then adds 1, which absorbs errors of up to a third of a unit in each length. A length of 0
 // stays 0, and should only be given for items that are in the same place.
 pub fn whole_units(length: F64) -> Int {
+  claim (result != unmeasurable) == (0.0 <= length <= F64(max_length))
+  claim (result == 0) == (length == 0.0)
+  claim if 0.0 < length <= F64(max_length) { F64(result - 2) < length <= F64(result - 1) }
+
   if length == 0.0 { return 0 }
-  units = length.ceil().to_int(1, max_distance - 1) else return unmeasurable
-  units + 1
+  if not (0.0 < length <= F64(max_length)) { return unmeasurable }
+  whole = length.to_int_clamped(0, max_length)
+  rounded_up = if F64(whole) < length { whole + 1 } else { whole }
+  rounded_up + 1
 }
 
 // The claims above are written in terms of these definitions, which are never compiled. They take a

@@ -132,10 +132,11 @@ test "a refusal says what was wrong" {
 
 test "whole units round up and add one, except at zero" {
   expect [0.0, -0.0, 1e-300, 1.0, 1.5].map(whole_units) == [0, 0, 2, 2, 3]
-  expect whole_units(F64(max_distance - 128)) == max_distance - 127
+  expect whole_units(F64(max_length)) == (1 << 48) + 1
 }
 
 test "a length that can't be a distance is unmeasurable" {
+  expect whole_units(F64(max_length) + 0.0625) == unmeasurable
   expect whole_units(each(-0.5, F64(max_distance), F64.infinity(), 0.0 / 0.0)) == unmeasurable
 }
 

@@ -1,5 +1,5 @@
-// The rules about a whole flow of items. This file is only here for its proofs.
-import ./landmarks { Cover, Limit, covers, max_distance, obeys_triangle_inequality }
+// The rules that are about several calls. This file is only here for its proofs.
+import ./landmarks { Cover, Limit, covers, max_distance, obeys_triangle_inequality, whole_units }
 
 // Adds every item to a new cover, and returns it with the items that weren't refused. The items are
 // Ints, which can stand for any others, since nothing is known about the distance function.
@@ -70,4 +70,22 @@ pub proof fn no_choice_is_much_better(cover: Cover<Int>, centers: [Int], radius:
 
 spec fn center_for(item: Int, centers: [Int], radius: Int, distance: fn(Int, Int) -> Int) -> Int {
   centers.find_where(center => distance(item, center) <= radius) else centers.size
+}
+
+// If three float lengths miss the triangle inequality by at most a unit, their distances obey it.
+pub proof fn rounding_is_absorbed(direct: F64, first_leg: F64, second_leg: F64) {
+  require 0.0 <= direct <= first_leg + second_leg + 1.0
+  require whole_units(first_leg) > 0, whole_units(second_leg) > 0
+
+  claim whole_units(direct) <= whole_units(first_leg) + whole_units(second_leg)
+
+  first = whole_units(first_leg) - 1
+  second = whole_units(second_leg) - 1
+  prove 1 <= first <= 1 << 49 and 1 <= second <= 1 << 49
+  prove first_leg <= F64(first) and second_leg <= F64(second)
+  prove F64(first) + F64(second) == F64(first + second)
+  prove first_leg + second_leg <= F64(first + second)
+  prove F64(first + second) + 1.0 == F64(first + second + 1)
+  prove first_leg + second_leg + 1.0 <= F64(first + second + 1)
+  prove direct <= F64(first + second + 1)
 }

@@ -1,0 +1,59 @@
+// Checks that distances from `whole_units` obey the triangle inequality, at every size of length.
+import landmarks { Cover, unmeasurable, whole_units }
+import random
+
+// A side may be unmeasurable, which gets an item refused. Otherwise none may be too long.
+fn expect_triangle(sides: [Int]) {
+  if not sides.has(unmeasurable) { expect sides.all(side => side <= sides.sum() - side) }
+}
+
+fn along_line(a: Int, b: Int) -> Int { whole_units(F64((a - b).abs())) }
+
+test "places that are too far apart for a float to be exact are refused" {
+  (middle, far) = ((1 << 55) + 3, (1 << 56) + 9)
+  expect_triangle([along_line(0, middle), along_line(middle, far), along_line(0, far)])
+
+  var cover = Cover<Int>.new(3, along_line)
+  expect cover.add(0) == :kept
+  expect cover.add(each(middle, far)) fails :out_of_range(unmeasurable)
+}
+
+// This is the README's example, which rounds several times in each length.
+data Point { x: F64, y: F64 }
+
+fn millimeters_apart(a: Point, b: Point) -> Int {
+  whole_units((a.x - b.x).hypot(a.y - b.y) * 1000.0)
+}
+
+fn sides_of(a: Point, b: Point, c: Point) -> [Int; 3] {
+  [millimeters_apart(a, b), millimeters_apart(b, c), millimeters_apart(a, c)]
+}
+
+test "several roundings don't break the triangle inequality for a length just under 2^52" {
+  sides = sides_of(
+    Point { x: -1959003866162.6274, y: -48212068612.84787 },
+    Point { x: -1486701432460.4631, y: -36588468612.37015 },
+    Point { x: 2518140931576.6123, y: 61972712492.80619 },
+  )
+
+  expect_triangle(sides)
+  expect sides[2] == unmeasurable
+}
+
+// Points in a row leave the inequality no slack of its own.
+test "points in a row obey the triangle inequality at every scale" (seed: u64) {
+  var rng = random.new(seed)
+  for bits in -4..=62 {
+    for _ in 0..20 {
+      angle = 7.0 * rng.float()
+      row = List.filled_by(3, _ => {
+        meters = (rng.float() - 0.5) * F64(2).powi(bits) / 1000.0
+        Point { x: meters * angle.cos(), y: meters * angle.sin() }
+      })
+
+      sides = sides_of(row[0], row[1], row[2])
+      expect bits > 48 or not sides.has(unmeasurable)
+      expect_triangle(sides)
+    }
+  }
+}
