@@ -7,7 +7,7 @@
 ## Rules that must always hold
 1. Every item that I've ever added is within the reported radius of some landmark.
 2. Every landmark is an item that I added, and there are never more than my limit.
-3. The landmarks' counts add up to exactly the number of items that I added.
+3. The landmarks' counts add up to exactly the number of items that I added. Each item is counted under one landmark, which is within the radius of it, also after merges.
 4. The radius never shrinks. It grows only when a new item is outside it and there's no room for another landmark, and then I get witnesses: one more real item than my limit, all far from each other.
 5. The radius is never more than 8 times the best that any choice of that many landmarks could have.
 6. An item that's refused changes nothing.
@@ -15,7 +15,7 @@
 ## Other rules
 - The radius is 0 until there are more distinct items than the limit. It then becomes the distance between the closest two, and every later growth is one or more doublings.
 - Older landmarks outlive newer ones, so the first item is always a landmark. A merged landmark's whole count goes to the nearest older one that survived.
-- So after a merge, an item is counted under a landmark that's within the radius, which may not be its nearest.
+- So after a merge, the landmark that an item is counted under may not be its nearest.
 - A growth may merge several landmarks, including the item that caused it, and leave far fewer than the limit.
 - Different items that are 0 apart count as repeats of the first.
 - The result depends on the order of the items, and is always the same for the same order.

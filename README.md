@@ -73,12 +73,13 @@ The first summarizes a million made-up locations. The second picks examples from
 
 These hold for any flow, limit and distance function. The prover checks them with Ints as the items, and again for the demos' types.
 
-- Every item that was added is within the radius of some landmark, if the distance obeys the triangle inequality.
+- Every item that was added is within the radius of some landmark, if the distance obeys the triangle inequality among those items. What it gives for refused items doesn't matter.
+- On the same condition, the counts are honest, also after merges: the items can be shared out so that each landmark gets exactly its count, and every item is within the radius of its own landmark. A growth hands each count whole to one landmark.
 - Landmarks are items that were added, there are never more than the limit, and their counts add up to the number of items added.
 - An added item that was already covered is counted under its nearest landmark.
 - The radius never shrinks. It grows only for an item that's outside it when there's no room for another landmark, and then it at least doubles. The witnesses are then `limit + 1` items that were added, each more than half the old radius from the others.
-- If the distance is also the same in both directions, no `limit` centers, real items or not, can cover the items with a radius under `lower_bound()`. The radius is at most 8 times that.
+- No `limit` centers, real items or not, can cover the items with a radius under `lower_bound()`, if the distance obeys the triangle inequality and is the same in both directions among those centers and the witnesses. The radius is at most 8 times that.
 - An item is never refused if it's 0 from itself and its distances to the landmarks are in range. A refused item changes nothing.
 - `whole_units` accepts exactly the lengths from 0 to 2^48. It keeps 0, and rounds any other up and adds 1. If one length is at most a unit longer than two others together, and neither of those is 0, their distances obey the triangle inequality. That your formula is so accurate is up to you.
 
-These are only tested: that a merged landmark's count goes to the right survivor, that the radius grows by exact doublings, that some two witnesses are exactly `gap` apart, and that the oldest landmark wins a tie. The costs above aren't proved either. A count's overflow, after 2^63 items, is checked at run time.
+These are only tested: that a merged landmark's count goes to the nearest older survivor, that the radius grows by exact doublings, that some two witnesses are exactly `gap` apart, and that the oldest landmark wins a tie. The costs above aren't proved either. A count's overflow, after 2^63 items, is checked at run time.

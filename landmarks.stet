@@ -88,7 +88,8 @@ pub fn Cover.add(edit self, item: Item) -> Outcome fails BadDistance {
     }
   }
 
-  // Landmarks are real items.
+  // Landmarks are real items, and one that's kept is 0 from itself.
+  claim if succeeds and result is not :covered(_) { @distance(item, item) == 0 }
   claim every landmark in @landmarks {
     identical(landmark.item, item) or has_item(old @landmarks, landmark.item)
   }
@@ -125,6 +126,19 @@ pub fn Cover.add(edit self, item: Item) -> Outcome fails BadDistance {
       and identical(witnesses.items, (old @landmarks).map(landmark => landmark.item) + [item])
   } else {
     @radius == old @radius and identical(@witnesses, old @witnesses)
+  }
+
+  // A growth hands each count whole to one landmark, which is no farther away than the radius grew.
+  claim if succeeds and result is :grew {
+    any heirs: Positions {
+      is_handed_over(
+        old @landmarks + [Landmark { item, count: 1 }],
+        @landmarks,
+        heirs,
+        @radius - old @radius,
+        @distance,
+      )
+    }
   }
 
   if @nearest(item) is some(found) and found.distance <= @radius {
@@ -248,6 +262,41 @@ pub spec fn is_nearest<Item: Owned + Copy>(
 
 pub spec fn has_item<Item: Owned + Copy>(landmarks: [Landmark<Item>], item: Item) -> Bool {
   any landmark in landmarks { identical(landmark.item, item) }
+}
+
+// A position among the landmarks, for each entry of some other list.
+pub spec data Positions { of: List<Int> }
+
+// Whether each landmark in `before` has an heir in `after`, which is itself or is within `reach`,
+// and each count in `after` is the total of those that it's heir to.
+pub spec fn is_handed_over<Item: Owned + Copy>(
+  before: [Landmark<Item>],
+  after: [Landmark<Item>],
+  heirs: Positions,
+  reach: Int,
+  distance: fn(Item, Item) -> Int,
+) -> Bool {
+  heirs.of.size == before.size
+    and every at, heir in heirs.of {
+      0 <= heir < after.size
+        and (identical(before[at].item, after[heir].item)
+          or distance(before[at].item, after[heir].item) <= reach)
+    }
+    and every index, landmark in after { landmark.count == inherited(before, heirs.of, index) }
+}
+
+// The total count of the landmarks whose heir is at `index`.
+pub spec fn inherited<Item: Owned + Copy>(
+  before: [Landmark<Item>],
+  heirs: [Int],
+  index: Int,
+) -> Int {
+  claim heirs.has(index) or result == 0
+
+  heir = heirs.last() else return 0
+  last = heirs.size - 1
+  inherited(before, heirs[..last], index)
+    + if heir == index and last < before.size { before[last].count } else { 0 }
 }
 
 // Whether every two landmarks are more than `gap` apart.

@@ -78,22 +78,38 @@ fn merged<Item: Owned + Copy>(
     has_item(result, landmark.item) or covers(result, reach, landmark.item, distance)
   }
 
+  claim any heirs: Positions { is_handed_over(crowd, result, heirs, reach, distance) }
+
   claim are_farther_than(result, reach, distance)
   claim result.size <= crowd.size
   claim result.size < crowd.size or are_farther_than(crowd, reach, distance)
 
   var survivors = List<Landmark<Item>>()
+  spec var heirs = Positions { of: [] }
   for at, landmark in crowd {
     // Until the first merge, each landmark is compared with all the older ones, so the closest two
     // can't both survive.
     invariant survivors.size < at or identical(survivors, crowd[..at])
+    invariant heirs.of.size == at
+    invariant every done, heir in heirs.of {
+      0 <= heir < survivors.size
+        and (identical(crowd[done].item, survivors[heir].item)
+          or distance(crowd[done].item, survivors[heir].item) <= reach)
+    }
+
+    invariant every index, survivor in survivors {
+      survivor.count == inherited(crowd, heirs.of, index)
+    }
 
     if nearest_of(survivors, landmark.item, distance) is some(found) and found.distance <= reach {
+      spec heirs = Positions { of: heirs.of + [found.index] }
       survivors[found.index].count += landmark.count
     } else {
+      spec heirs = Positions { of: heirs.of + [survivors.size] }
       survivors.push(landmark)
     }
   }
 
+  prove is_handed_over(crowd, survivors, heirs, reach, distance)
   survivors
 }

@@ -1,5 +1,9 @@
 // The rules that are about several calls. This file is only here for its proofs.
-import ./landmarks { Cover, Limit, covers, max_distance, obeys_triangle_inequality, whole_units }
+import ./landmarks {
+  Cover, Landmark, Limit, Positions, inherited, is_handed_over, max_distance, whole_units,
+}
+
+part proofs/tallies
 
 // Adds every item to a new cover, and returns it with the items that weren't refused. The items are
 // Ints, which can stand for any others, since nothing is known about the distance function.
@@ -16,10 +20,16 @@ pub fn cover_flow(
 
   claim if is_in_range { added == flow }
 
-  claim if obeys_triangle_inequality(old distance) {
+  // These ask nothing of the distances to refused items, which may be nonsense.
+  claim if obeys_triangle_inequality_among(added, old distance) {
     every item in added {
       any landmark in cover.landmarks { (old distance)(item, landmark.item) <= cover.radius }
     }
+  }
+
+  // Each item is counted under one landmark, which is within the radius of it.
+  claim if obeys_triangle_inequality_among(added, old distance) {
+    is_tallied(added, cover.landmarks, cover.radius, old distance)
   }
 
   claim cover.landmarks.size <= limit
@@ -31,19 +41,83 @@ pub fn cover_flow(
 
   var so_far = Cover<Int>.new(limit, distance), accepted = List<Int>()
   for item in flow {
-    _ = so_far.add(item) catch _ { continue }
+    invariant if obeys_triangle_inequality_among(accepted, so_far.distance) {
+      is_tallied(accepted, so_far.landmarks, so_far.radius, so_far.distance)
+    }
+
+    spec before = so_far
+    outcome = so_far.add(item) catch _ { continue }
+    spec crowd = before.landmarks + [Landmark { item, count: 1 }]
+    proof if obeys_triangle_inequality_among(accepted + [item], so_far.distance) {
+      prove obeys_triangle_inequality_among(accepted, so_far.distance)
+      if outcome is :covered(found) {
+        counting_keeps_tally(
+          accepted, item, before.landmarks, so_far.landmarks, found.index, before.radius,
+          so_far.distance,
+        )
+      } else {
+        keeping_keeps_tally(accepted, item, before.landmarks, before.radius, so_far.distance)
+        if outcome is :grew {
+          merging_keeps_tally(
+            accepted + [item],
+            crowd,
+            so_far.landmarks,
+            before.radius,
+            so_far.radius - before.radius,
+            so_far.distance,
+          )
+        }
+      }
+    }
+
     accepted.push(item)
   }
 
   (so_far, accepted)
 }
 
+spec fn obeys_triangle_inequality_among(items: [Int], distance: fn(Int, Int) -> Int) -> Bool {
+  every a in items {
+    every b in items {
+      every c in items { distance(a, c) <= distance(a, b) + distance(b, c) }
+    }
+  }
+}
+
+// Whether each item can be given a home, as `is_tally` says.
+spec fn is_tallied(
+  items: [Int],
+  landmarks: [Landmark<Int>],
+  radius: Int,
+  distance: fn(Int, Int) -> Int,
+) -> Bool {
+  any homes: Positions { is_tally(homes, items, landmarks, radius, distance) }
+}
+
+// Whether each item's home is a landmark within the radius of it, and each landmark's count is the
+// number of items whose home it is.
+spec fn is_tally(
+  homes: Positions,
+  items: [Int],
+  landmarks: [Landmark<Int>],
+  radius: Int,
+  distance: fn(Int, Int) -> Int,
+) -> Bool {
+  homes.of.size == items.size
+    and every at, home in homes.of {
+      0 <= home < landmarks.size and distance(items[at], landmarks[home].item) <= radius
+    }
+    and every index, landmark in landmarks { landmark.count == homes.of.count_of(index) }
+}
+
 // However at most `limit` centers are chosen, they need a radius of at least the lower bound to
 // cover the witnesses. So the cover's radius is at most 8 times theirs.
 pub proof fn no_choice_is_much_better(cover: Cover<Int>, centers: [Int], radius: Int) {
-  require obeys_triangle_inequality(cover.distance)
-  require every a: Int {
-    every b: Int { cover.distance(a, b) == cover.distance(b, a) }
+  spec involved = centers + if cover.witnesses is some(witnesses) { witnesses.items } else { [] }
+
+  require obeys_triangle_inequality_among(involved, cover.distance)
+  require every a in involved {
+    every b in involved { cover.distance(a, b) == cover.distance(b, a) }
   }
 
   require centers.size <= cover.limit, radius >= 0
