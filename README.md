@@ -81,5 +81,6 @@ These hold for any flow, limit and distance function. The prover checks them wit
 - No `limit` centers, real items or not, can cover the items with a radius under `lower_bound()`, if the distance obeys the triangle inequality and is the same in both directions among those centers and the witnesses. The radius is at most 8 times that.
 - An item is never refused if it's 0 from itself and its distances to the landmarks are in range. A refused item changes nothing.
 - `whole_units` accepts exactly the lengths from 0 to 2^48. It keeps 0, and rounds any other up and adds 1. If one length is at most a unit longer than two others together, and neither of those is 0, their distances obey the triangle inequality. That your formula is so accurate is up to you.
+- No index or arithmetic in the package can fail. Its one `panic`, which `stet add` mentions, is reached only by a cover's 2^63rd item. Your distance function's own panics aren't covered.
 
-These are only tested: that a merged landmark's count goes to the nearest older survivor, that the radius grows by exact doublings, that some two witnesses are exactly `gap` apart, and that the oldest landmark wins a tie. The costs above aren't proved either. A count's overflow, after 2^63 items, is checked at run time.
+These are only tested: that a merged landmark's count goes to the nearest older survivor, that the radius grows by exact doublings, that some two witnesses are exactly `gap` apart, and that the oldest landmark wins a tie. The costs above aren't proved either.

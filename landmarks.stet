@@ -2,6 +2,9 @@
 
 pub module
 
+// The guards are proved without the long claims, so that an importer's release needn't prove those.
+must only panic explicitly
+
 part merging
 
 // The farthest that an item may be from its nearest landmark. The radius stays under 4 times this,
@@ -104,6 +107,9 @@ pub fn Cover.add(edit self, item: Item) -> Outcome fails BadDistance {
     }
   }
 
+  // The package's one panic takes 2^63 items.
+  claim before too_many_items() { old @seen == Int.max_value() }
+
   // Unless the radius grows, just one landmark changes.
   claim if succeeds and result is :covered(found) {
     is_nearest(found, old @landmarks, item, @distance)
@@ -141,9 +147,10 @@ pub fn Cover.add(edit self, item: Item) -> Outcome fails BadDistance {
     }
   }
 
-  if @nearest(item) is some(found) and found.distance <= @radius {
-    @landmarks[found.index].count += 1
-    @seen += 1
+  nearest = @nearest(item)
+  if nearest is some(found) and found.distance <= @radius {
+    add_to_count(edit @landmarks[found.index].count, 1)
+    add_to_count(edit @seen, 1)
     return :covered(found)
   }
 
@@ -154,12 +161,13 @@ pub fn Cover.add(edit self, item: Item) -> Outcome fails BadDistance {
   newcomer = Landmark { item, count: 1 }
   if @landmarks.size < @limit {
     @landmarks.push(newcomer)
-    @seen += 1
+    add_to_count(edit @seen, 1)
     return :kept
   }
 
   crowd = @landmarks + [newcomer]
-  gap = smallest_gap(crowd, @distance)
+  neighbor = nearest else never
+  gap = smallest_gap(@landmarks, neighbor.distance, @distance)
   radius = grown_radius(@radius, gap)
 
   // Merging within the gap makes room, and merging within half the radius keeps the survivors far
@@ -167,17 +175,24 @@ pub fn Cover.add(edit self, item: Item) -> Outcome fails BadDistance {
   @landmarks = merged(crowd, max(gap, radius / 2), @distance)
   @radius = radius
   @witnesses = Witnesses { items: crowd.map(landmark => landmark.item), gap }
-  @seen += 1
+  add_to_count(edit @seen, 1)
   :grew
 }
+
+fn add_to_count(edit count: Int, more: Int) {
+  count = count.checked_add(more) else too_many_items()
+}
+
+fn too_many_items() -> never { panic("a cover can't count 2^63 items") }
 
 // Finds the landmark that's nearest to an item, without adding the item. The oldest wins a tie.
 // Returns none if there are no landmarks yet.
 pub fn Cover.nearest(self, item: Item) -> Nearest? fails BadDistance {
   claim if can_measure(@landmarks, item, @distance) { succeeds }
   claim if succeeds { (result is none) == @landmarks.is_empty() }
+  claim if succeeds and result is some(found) { is_nearest(found, @landmarks, item, @distance) }
   claim if succeeds and result is some(found) {
-    is_nearest(found, @landmarks, item, @distance) and 0 <= found.distance <= max_distance
+    found.index < @landmarks.size and 0 <= found.distance <= max_distance
   }
 
   found = try nearest_of(@landmarks, item, @distance)

@@ -79,6 +79,19 @@ test "the largest distances don't overflow the radius" {
   expect cover.radius == 4 * (max_distance - 1) and cover.pairs() == [(0, 4)]
 }
 
+test "the largest count is reached without a panic, by a repeat or by a merge" {
+  most = Int.max_value()
+  var cover = Cover<Int> {
+    distance: along_line,
+    limit: 1,
+    landmarks: [Landmark { item: 0, count: most - 1 }],
+    seen: most - 1,
+  }
+
+  _ = cover.add(each(0, 5))
+  expect cover.pairs() == [(0, most)] and cover.seen == most
+}
+
 test "there are no witnesses until the radius grows" {
   cover = cover_of(3, [0, 100, 107])
   expect cover.witnesses is none and cover.lower_bound() == 0

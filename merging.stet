@@ -12,6 +12,7 @@ fn nearest_of<Item: Owned + Copy>(
   distance: fn(Item, Item) -> Int,
 ) -> Nearest? {
   claim (result is none) == landmarks.is_empty()
+  claim if result is some(found) { found.index < landmarks.size }
   claim if result is some(found) { is_nearest(found, landmarks, item, distance) }
 
   var best: Nearest? = none
@@ -24,22 +25,22 @@ fn nearest_of<Item: Owned + Copy>(
   best
 }
 
-// The distance between the closest two of at least two landmarks.
+// The distance between the closest two landmarks, or `at_most` if none are that close.
 fn smallest_gap<Item: Owned + Copy>(
-  crowd: [Landmark<Item>],
+  landmarks: [Landmark<Item>],
+  at_most: Int,
   distance: fn(Item, Item) -> Int,
 ) -> Int {
-  require crowd.size >= 2
+  claim result <= at_most
+  claim are_farther_than(landmarks, result - 1, distance)
+  claim result == at_most or not are_farther_than(landmarks, result, distance)
 
-  claim are_farther_than(crowd, result - 1, distance)
-  claim not are_farther_than(crowd, result, distance)
-
-  var gap = distance(crowd[1].item, crowd[0].item)
-  for newer in 2..crowd.size {
+  var gap = at_most
+  for newer in 0..landmarks.size {
     for older in 0..newer {
-      invariant every at in 0..older { distance(crowd[newer].item, crowd[at].item) >= gap }
+      invariant every at in 0..older { distance(landmarks[newer].item, landmarks[at].item) >= gap }
 
-      gap = min(gap, distance(crowd[newer].item, crowd[older].item))
+      gap = min(gap, distance(landmarks[newer].item, landmarks[older].item))
     }
   }
 
@@ -50,12 +51,12 @@ fn smallest_gap<Item: Owned + Copy>(
 // landmark of an item that may already be a whole radius away, so the radius has to grow by `gap`.
 // A radius of 0 can't be doubled, and becomes the gap.
 fn grown_radius(radius: Int, gap: Int) -> Int {
-  require radius >= 0, 1 <= gap <= max_distance, radius < 2 * gap
+  require radius < max_distance, gap <= max_distance
 
-  claim radius + gap <= result < 4 * gap and result >= 2 * radius
+  claim if 0 <= radius < 2 * gap { radius + gap <= result < 4 * gap and result >= 2 * radius }
   claim terminates
 
-  if radius == 0 { return gap }
+  if radius <= 0 { return gap }
   var grown = radius
   while grown - radius < gap { grown *= 2 }
   grown
@@ -81,6 +82,11 @@ fn merged<Item: Owned + Copy>(
   claim any heirs: Positions { is_handed_over(crowd, result, heirs, reach, distance) }
 
   claim are_farther_than(result, reach, distance)
+  claim before too_many_items() {
+    crowd.sum(landmark => landmark.count) > Int.max_value()
+      or any landmark in crowd { landmark.count < 1 }
+  }
+
   claim result.size <= crowd.size
   claim result.size < crowd.size or are_farther_than(crowd, reach, distance)
 
@@ -102,8 +108,15 @@ fn merged<Item: Owned + Copy>(
     }
 
     if nearest_of(survivors, landmark.item, distance) is some(found) and found.distance <= reach {
+      // These save a long search for why the counts fit.
+      prove survivors.sum(each => each.count) == crowd[..at].sum(each => each.count)
+      prove if every each in crowd { each.count >= 1 } {
+        survivors[found.index].count <= survivors.sum(each => each.count)
+          and crowd[..at].sum(each => each.count) + landmark.count <= crowd.sum(each => each.count)
+      }
+
       spec heirs = Positions { of: heirs.of + [found.index] }
-      survivors[found.index].count += landmark.count
+      add_to_count(edit survivors[found.index].count, landmark.count)
     } else {
       spec heirs = Positions { of: heirs.of + [survivors.size] }
       survivors.push(landmark)
