@@ -223,13 +223,19 @@ pub const max_length = 1 << 48
 pub fn whole_units(length: F64) -> Int {
   claim (result != unmeasurable) == (0.0 <= length <= F64(max_length))
   claim (result == 0) == (length == 0.0)
-  claim if 0.0 < length <= F64(max_length) { F64(result - 2) < length <= F64(result - 1) }
+  claim if 0.0 < length <= F64(max_length) { F64(result - 1) == length.ceil() }
 
   if length == 0.0 { return 0 }
-  if not (0.0 < length <= F64(max_length)) { return unmeasurable }
-  whole = length.to_int_clamped(0, max_length)
-  rounded_up = if F64(whole) < length { whole + 1 } else { whole }
-  rounded_up + 1
+  proof if 0.0 < length <= F64(max_length) {
+    prove 1.0 <= length.ceil() <= F64(max_length)
+    prove length.ceil().to_int() is some(n) and F64(n) == length.ceil()
+    prove length.ceil().to_int() is some(n) and 1 <= n <= max_length
+  }
+
+  prove if length > F64(max_length) { length.ceil() > F64(max_length) }
+  units = length.ceil().to_int(1, max_length) else return unmeasurable
+  prove F64(units) == length.ceil()
+  units + 1
 }
 
 // The claims above are written in terms of these definitions, which are never compiled. They take a

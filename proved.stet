@@ -3,7 +3,7 @@ import ./landmarks {
   Cover, Landmark, Limit, Positions, inherited, is_handed_over, max_distance, whole_units,
 }
 
-part proofs/tallies
+part proofs/rounding, proofs/tallies
 
 // Adds every item to a new cover, and returns it with the items that weren't refused. The items are
 // Ints, which can stand for any others, since nothing is known about the distance function.
@@ -155,11 +155,12 @@ pub proof fn rounding_is_absorbed(direct: F64, first_leg: F64, second_leg: F64) 
 
   first = whole_units(first_leg) - 1
   second = whole_units(second_leg) - 1
+  most = first + second + 1
   prove 1 <= first <= 1 << 49 and 1 <= second <= 1 << 49
   prove first_leg <= F64(first) and second_leg <= F64(second)
+  sums_keep_order(first_leg, second_leg, F64(first), F64(second))
   prove F64(first) + F64(second) == F64(first + second)
-  prove first_leg + second_leg <= F64(first + second)
-  prove F64(first + second) + 1.0 == F64(first + second + 1)
-  prove first_leg + second_leg + 1.0 <= F64(first + second + 1)
-  prove direct <= F64(first + second + 1)
+  sums_keep_order(first_leg + second_leg, 1.0, F64(first + second), 1.0)
+  prove F64(first + second) + 1.0 == F64(most)
+  if direct > 0.0 { ceil_stays_under(direct, most) }
 }
