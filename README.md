@@ -42,7 +42,7 @@ radius 4, and no choice could beat 2
 | `witnesses` | `limit + 1` real `items`, no two closer than `gap`. It's none while the radius is 0. |
 | `lower_bound()` | Half that gap, rounded up. No `limit` landmarks could have a smaller radius. |
 
-An item costs at most `limit + 1` distances. A growth costs about `limit` squared more, and happens at most 62 times. The cover holds at most `2 * limit + 1` items between calls, however many it has seen.
+An item costs at most `limit + 1` distances. A growth costs at most `limit` squared more, and happens at most 62 times. The cover holds at most `2 * limit + 1` items between calls, however many it has seen.
 
 ### The distance function
 
@@ -81,6 +81,7 @@ These hold for any flow, limit and distance function. The prover checks them wit
 - No `limit` centers, real items or not, can cover the items with a radius under `lower_bound()`, if the distance obeys the triangle inequality and is the same in both directions among those centers and the witnesses. The radius is at most 8 times that.
 - An item is never refused if it's 0 from itself and its distances to the landmarks are in range. A refused item changes nothing.
 - `whole_units` accepts exactly the lengths from 0 to 2^48. It keeps 0, and rounds any other up and adds 1. If one length is at most a unit longer than two others together, and neither of those is 0, their distances obey the triangle inequality. That your formula is so accurate is up to you.
+- The costs above hold: the number of distances for an item and for a growth, the number of growths, and the number of items held.
 - No index or arithmetic in the package can fail. Its one `panic`, which `stet add` mentions, is reached only by a cover's 2^63rd item. Your distance function's own panics aren't covered.
 
-These are only tested: that a merged landmark's count goes to the nearest older survivor, that the radius grows by exact doublings, that some two witnesses are exactly `gap` apart, and that the oldest landmark wins a tie. The costs above aren't proved either.
+These are only tested: that a merged landmark's count goes to the nearest older survivor, that the radius grows by exact doublings, that some two witnesses are exactly `gap` apart, and that the oldest landmark wins a tie. The proof of the costs counts the calls of one helper, and it's only tested that no distance is measured without it.

@@ -107,6 +107,11 @@ pub fn Cover.add(edit self, item: Item) -> Outcome fails BadDistance {
     }
   }
 
+  // An item costs a distance for each landmark and one to itself, and a growth `limit` squared
+  // more.
+  claim measure.calls.size
+    <= @limit + 1 + if succeeds and result is :grew { @limit * @limit } else { 0 }
+
   // The package's one panic takes 2^63 items.
   claim before too_many_items() { old @seen == Int.max_value() }
 
@@ -155,7 +160,7 @@ pub fn Cover.add(edit self, item: Item) -> Outcome fails BadDistance {
   }
 
   // Without this, a first item that can't be measured would be kept, and spoil every later call.
-  to_itself = @distance(item, item)
+  to_itself = measure(item, item, @distance)
   if to_itself != 0 { fail :not_zero_to_itself(to_itself) }
 
   newcomer = Landmark { item, count: 1 }
@@ -189,6 +194,7 @@ fn too_many_items() -> never { panic("a cover can't count 2^63 items") }
 // Returns none if there are no landmarks yet.
 pub fn Cover.nearest(self, item: Item) -> Nearest? fails BadDistance {
   claim if can_measure(@landmarks, item, @distance) { succeeds }
+  claim measure.calls.size <= @landmarks.size
   claim if succeeds { (result is none) == @landmarks.is_empty() }
   claim if succeeds and result is some(found) { is_nearest(found, @landmarks, item, @distance) }
   claim if succeeds and result is some(found) {

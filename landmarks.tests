@@ -79,6 +79,20 @@ test "the largest distances don't overflow the radius" {
   expect cover.radius == 4 * (max_distance - 1) and cover.pairs() == [(0, 4)]
 }
 
+fn larger_of_two(a: Int, b: Int) -> Int {
+  if a == b { 0 } else { 1 << min(max(a, b), 60) }
+}
+
+test "a flow that makes the radius creep up to the largest distance grows it 60 times" {
+  var cover = Cover<Int>.new(61, larger_of_two), radii = List<Int>()
+  for item in -1..200 {
+    if cover.add(item) is :grew { radii.push(cover.radius) }
+  }
+
+  expect radii == [1] + List.filled_by(59, at => 4 << at)
+  expect cover.radius == max_distance and cover.seen == 201
+}
+
 test "the largest count is reached without a panic, by a repeat or by a merge" {
   most = Int.max_value()
   var cover = Cover<Int> {

@@ -5,6 +5,15 @@
 
 part of landmarks
 
+// Every distance is measured through this, so that claims can count them.
+inline fn measure<Item: Owned + Copy>(
+  newer: Item,
+  older: Item,
+  distance: fn(Item, Item) -> Int,
+) -> Int {
+  distance(newer, older)
+}
+
 // The first of the nearest landmarks wins.
 fn nearest_of<Item: Owned + Copy>(
   landmarks: [Landmark<Item>],
@@ -14,10 +23,11 @@ fn nearest_of<Item: Owned + Copy>(
   claim (result is none) == landmarks.is_empty()
   claim if result is some(found) { found.index < landmarks.size }
   claim if result is some(found) { is_nearest(found, landmarks, item, distance) }
+  claim measure.calls.size <= landmarks.size
 
   var best: Nearest? = none
   for index, landmark in landmarks {
-    apart = distance(item, landmark.item)
+    apart = measure(item, landmark.item, distance)
     if best is some(found) and found.distance <= apart { continue }
     best = Nearest { index, distance: apart }
   }
@@ -34,13 +44,17 @@ fn smallest_gap<Item: Owned + Copy>(
   claim result <= at_most
   claim are_farther_than(landmarks, result - 1, distance)
   claim result == at_most or not are_farther_than(landmarks, result, distance)
+  claim 2 * measure.calls.size <= landmarks.size * (landmarks.size - 1)
 
   var gap = at_most
   for newer in 0..landmarks.size {
+    invariant 2 * measure.calls.size <= newer * (newer - 1)
+
     for older in 0..newer {
+      invariant 2 * measure.calls.size <= newer * (newer - 1) + 2 * older
       invariant every at in 0..older { distance(landmarks[newer].item, landmarks[at].item) >= gap }
 
-      gap = min(gap, distance(landmarks[newer].item, landmarks[older].item))
+      gap = min(gap, measure(landmarks[newer].item, landmarks[older].item, distance))
     }
   }
 
@@ -82,13 +96,14 @@ fn merged<Item: Owned + Copy>(
   claim any heirs: Positions { is_handed_over(crowd, result, heirs, reach, distance) }
 
   claim are_farther_than(result, reach, distance)
+  claim result.size <= crowd.size
+  claim result.size < crowd.size or are_farther_than(crowd, reach, distance)
+
+  claim 2 * measure.calls.size <= crowd.size * (crowd.size - 1)
   claim before too_many_items() {
     crowd.sum(landmark => landmark.count) > Int.max_value()
       or any landmark in crowd { landmark.count < 1 }
   }
-
-  claim result.size <= crowd.size
-  claim result.size < crowd.size or are_farther_than(crowd, reach, distance)
 
   var survivors = List<Landmark<Item>>()
   spec var heirs = Positions { of: [] }
@@ -96,6 +111,7 @@ fn merged<Item: Owned + Copy>(
     // Until the first merge, each landmark is compared with all the older ones, so the closest two
     // can't both survive.
     invariant survivors.size < at or identical(survivors, crowd[..at])
+    invariant 2 * measure.calls.size <= at * (at - 1)
     invariant heirs.of.size == at
     invariant every done, heir in heirs.of {
       0 <= heir < survivors.size

@@ -110,6 +110,22 @@ spec fn is_tally(
     and every index, landmark in landmarks { landmark.count == homes.of.count_of(index) }
 }
 
+// Adds every item to a new cover, and returns how often its radius changed.
+pub fn count_growths(limit: Limit, flow: [Int], take distance: fn(Int, Int) -> Int) -> Int {
+  claim result <= 62
+
+  var cover = Cover<Int>.new(limit, distance), growths = 0
+  for item in flow {
+    invariant growths == 0 or (1 <= growths <= 62 and cover.radius >= 1 << (growths - 1))
+
+    before = cover.radius
+    _ = cover.add(item) catch _ {}
+    if cover.radius != before { growths += 1 }
+  }
+
+  growths
+}
+
 // However at most `limit` centers are chosen, they need a radius of at least the lower bound to
 // cover the witnesses. So the cover's radius is at most 8 times theirs.
 pub proof fn no_choice_is_much_better(cover: Cover<Int>, centers: [Int], radius: Int) {
