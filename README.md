@@ -76,12 +76,12 @@ These hold for any flow, limit and distance function. The prover checks them wit
 - Every item that was added is within the radius of some landmark, if the distance obeys the triangle inequality among those items. What it gives for refused items doesn't matter.
 - On the same condition, the counts are honest, also after merges: the items can be shared out so that each landmark gets exactly its count, and every item is within the radius of its own landmark. A growth hands each count whole to one landmark.
 - Landmarks are items that were added, there are never more than the limit, and their counts add up to the number of items added.
-- An added item that was already covered is counted under its nearest landmark.
-- The radius never shrinks. It grows only for an item that's outside it when there's no room for another landmark, and then it at least doubles. The witnesses are then `limit + 1` items that were added, each more than half the old radius from the others.
+- An added item that was already covered is counted under its nearest landmark, and the oldest wins a tie.
+- The radius never shrinks. It grows only for an item that's outside it when there's no room for another landmark, and then it doubles one or more times, or goes from 0 to the witnesses' `gap`. The witnesses are then `limit + 1` items that were added. The closest two are exactly `gap` apart, which is more than half the old radius.
 - No `limit` centers, real items or not, can cover the items with a radius under `lower_bound()`, if the distance obeys the triangle inequality and is the same in both directions among those centers and the witnesses. The radius is at most 8 times that.
-- An item is never refused if it's 0 from itself and its distances to the landmarks are in range. A refused item changes nothing.
+- An item is never refused if it's 0 from itself and its distances to the landmarks are in range. It's always refused if its nearest distance is out of range, or if it would be kept and isn't 0 from itself. A refused item changes nothing.
 - `whole_units` accepts exactly the lengths from 0 to 2^48. It keeps 0, and rounds any other up and adds 1. If one length is at most a unit longer than two others together, and neither of those is 0, their distances obey the triangle inequality. That your formula is so accurate is up to you.
 - The costs above hold: the number of distances for an item and for a growth, the number of growths, and the number of items held.
 - No index or arithmetic in the package can fail. Its one `panic`, which `stet add` mentions, is reached only by a cover's 2^63rd item. Your distance function's own panics aren't covered.
 
-These are only tested: that a merged landmark's count goes to the nearest older survivor, that the radius grows by exact doublings, that some two witnesses are exactly `gap` apart, and that the oldest landmark wins a tie. The proof of the costs counts the calls of one helper, and it's only tested that no distance is measured without it.
+It's only tested that a merged landmark's count goes to the nearest older survivor. The proof of the costs counts the calls of one helper, and it's only tested that no distance is measured without it.

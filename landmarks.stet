@@ -97,8 +97,14 @@ pub fn Cover.add(edit self, item: Item) -> Outcome fails BadDistance {
     identical(landmark.item, item) or has_item(old @landmarks, landmark.item)
   }
 
-  // An item is refused only for a bad distance, and the radius grows only when it has to.
+  // An item is refused for a bad distance and nothing else, and the radius grows only when it has
+  // to.
   claim if can_measure(old @landmarks, item, @distance) { succeeds }
+  claim if succeeds and not (old @landmarks).is_empty() {
+    covers(old @landmarks, max_distance, item, @distance)
+      and not covers(old @landmarks, -1, item, @distance)
+  }
+
   claim if succeeds {
     match result {
       :covered(_) => was_covered
@@ -137,6 +143,16 @@ pub fn Cover.add(edit self, item: Item) -> Outcome fails BadDistance {
       and identical(witnesses.items, (old @landmarks).map(landmark => landmark.item) + [item])
   } else {
     @radius == old @radius and identical(@witnesses, old @witnesses)
+  }
+
+  // The witnesses' gap is exact. It's the first radius, and each later one comes by doubling.
+  claim if succeeds and result is :grew and @witnesses is some(witnesses) {
+    not are_apart(witnesses.items, witnesses.gap + 1, @distance)
+      and if old @radius == 0 {
+        @radius == witnesses.gap
+      } else {
+        is_doubled_from(@radius, old @radius)
+      }
   }
 
   // A growth hands each count whole to one landmark, which is no farther away than the radius grew.
@@ -275,7 +291,8 @@ pub spec fn can_measure<Item: Owned + Copy>(
     and every landmark in landmarks { 0 <= distance(item, landmark.item) <= max_distance }
 }
 
-// Whether `found` gives a landmark and the item's distance to it, and no landmark is nearer.
+// Whether `found` gives a landmark and the item's distance to it, and it's the oldest of the
+// nearest.
 pub spec fn is_nearest<Item: Owned + Copy>(
   found: Nearest,
   landmarks: [Landmark<Item>],
@@ -285,10 +302,18 @@ pub spec fn is_nearest<Item: Owned + Copy>(
   found.index < landmarks.size
     and found.distance == distance(item, landmarks[found.index].item)
     and every landmark in landmarks { found.distance <= distance(item, landmark.item) }
+    and every older in 0..found.index { found.distance < distance(item, landmarks[older].item) }
 }
 
 pub spec fn has_item<Item: Owned + Copy>(landmarks: [Landmark<Item>], item: Item) -> Bool {
   any landmark in landmarks { identical(landmark.item, item) }
+}
+
+// Whether `radius` is `start` doubled some number of times.
+pub spec fn is_doubled_from(radius: Int, start: Int) -> Bool {
+  decreases max(radius, 0)
+
+  radius == start or (radius > 0 and radius % 2 == 0 and is_doubled_from(radius / 2, start))
 }
 
 // A position among the landmarks, for each entry of some other list.

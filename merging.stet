@@ -68,6 +68,7 @@ fn grown_radius(radius: Int, gap: Int) -> Int {
   require radius < max_distance, gap <= max_distance
 
   claim if 0 <= radius < 2 * gap { radius + gap <= result < 4 * gap and result >= 2 * radius }
+  claim if radius <= 0 { result == gap } else { is_doubled_from(result, radius) }
   claim terminates
 
   if radius <= 0 { return gap }
