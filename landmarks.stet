@@ -248,15 +248,9 @@ pub fn whole_units(length: F64) -> Int {
   claim if 0.0 < length <= F64(max_length) { F64(result - 1) == length.ceil() }
 
   if length == 0.0 { return 0 }
-  proof if 0.0 < length <= F64(max_length) {
-    prove 1.0 <= length.ceil() <= F64(max_length)
-    prove length.ceil().to_int() is some(n) and F64(n) == length.ceil()
-    prove length.ceil().to_int() is some(n) and 1 <= n <= max_length
-  }
+  proof if 0.0 < length <= F64(max_length) { prove 1.0 <= length.ceil() <= F64(max_length) }
 
-  prove if length > F64(max_length) { length.ceil() > F64(max_length) }
   units = length.ceil().to_int(1, max_length) else return unmeasurable
-  prove F64(units) == length.ceil()
   units + 1
 }
 

@@ -48,11 +48,8 @@ fn smallest_gap<Item: Owned + Copy>(
 
   var gap = at_most
   for newer in 0..landmarks.size {
-    invariant 2 * measure.calls.size <= newer * (newer - 1)
-
     for older in 0..newer {
       invariant 2 * measure.calls.size <= newer * (newer - 1) + 2 * older
-      invariant every at in 0..older { distance(landmarks[newer].item, landmarks[at].item) >= gap }
 
       gap = min(gap, measure(landmarks[newer].item, landmarks[older].item, distance))
     }
@@ -140,6 +137,7 @@ fn merged<Item: Owned + Copy>(
     }
   }
 
+  // The positions that were recorded along the way are the heirs that the claim says exist.
   prove is_handed_over(crowd, survivors, heirs, reach, distance)
   survivors
 }

@@ -172,11 +172,7 @@ pub proof fn rounding_is_absorbed(direct: F64, first_leg: F64, second_leg: F64) 
   first = whole_units(first_leg) - 1
   second = whole_units(second_leg) - 1
   most = first + second + 1
-  prove 1 <= first <= 1 << 49 and 1 <= second <= 1 << 49
   prove first_leg <= F64(first) and second_leg <= F64(second)
-  sums_keep_order(first_leg, second_leg, F64(first), F64(second))
-  prove F64(first) + F64(second) == F64(first + second)
   sums_keep_order(first_leg + second_leg, 1.0, F64(first + second), 1.0)
-  prove F64(first + second) + 1.0 == F64(most)
   if direct > 0.0 { ceil_stays_under(direct, most) }
 }

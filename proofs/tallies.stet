@@ -48,7 +48,6 @@ proof fn keeping_keeps_tally(
       is_tallied(items + [item], after, radius, distance)
     }
   } by {
-    prove homes.of.count_of(before.size) == 0
     prove is_tally(
       Positions { of: homes.of + [before.size] },
       items + [item],
@@ -113,10 +112,5 @@ proof fn heirs_inherit_items(homes: [Int], before: [Landmark<Int>], heirs: [Int]
   if heirs.last() is some(heir) {
     rest = heirs[..heirs.size - 1]
     heirs_inherit_items(homes, before, rest, index)
-    prove every n in 0..=homes.size {
-      homes[..n].map(home => heirs.get(home) else -1).count_of(index)
-        == homes[..n].map(home => rest.get(home) else -1).count_of(index)
-          + if heir == index { homes[..n].count_of(rest.size) } else { 0 }
-    }
   }
 }
