@@ -48,8 +48,14 @@ fn smallest_gap<Item: Owned + Copy>(
 
   var gap = at_most
   for newer in 0..landmarks.size {
+    // Each pair so far was measured once.
+    invariant 2 * measure.calls.size <= newer * (newer - 1)
+
     for older in 0..newer {
       invariant 2 * measure.calls.size <= newer * (newer - 1) + 2 * older
+
+      // Without this, the proof takes a long search.
+      invariant every at in 0..older { distance(landmarks[newer].item, landmarks[at].item) >= gap }
 
       gap = min(gap, measure(landmarks[newer].item, landmarks[older].item, distance))
     }
