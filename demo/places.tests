@@ -13,3 +13,16 @@ test "every place is covered, and the rare one is a landmark" {
 
   expect cover.landmarks.any(landmark => landmark.item.name == "Svalbard" and landmark.count == 1)
 }
+
+// Places along a meridian leave the inequality no slack, and the formula is at its roughest from
+// one pole to the other.
+test "distances obey the triangle inequality from pole to pole" (seed: u64) {
+  var rng = random.new(seed)
+  for digits in 0..12 {
+    nudge = F64(10).powi(-digits)
+    latitudes = [90.0 - nudge * rng.float(), 178.0 * rng.float() - 89.0, nudge * rng.float() - 90.0]
+    [a, b, c] = latitudes.map(latitude => Place { name: "", latitude, longitude: 0.0 }) else never
+    expect meters_between(a, c) <= meters_between(a, b) + meters_between(b, c)
+    expect meters_between(a, c) == meters_between(c, a)
+  }
+}
