@@ -11,6 +11,8 @@
 4. The radius never shrinks. It grows only when a new item is outside it and there's no room for another landmark, and then I get witnesses: one more real item than my limit, all far from each other.
 5. The radius is never more than 8 times the best that any choice of that many landmarks could have.
 6. An item that's refused changes nothing.
+7. An item costs at most `limit + 1` distances, and a growth `limit` squared more. The radius grows at most 62 times.
+8. If my float lengths are right to a third of a unit, and 0 only for items in the same place, `whole_units` turns them into distances that obey the triangle inequality, or else refuses them.
 
 ## Other rules
 - The radius is 0 until there are more distinct items than the limit. It then becomes the distance between the closest two, and every later growth is one or more doublings.

@@ -71,7 +71,7 @@ The first summarizes a million made-up locations. The second picks examples from
 
 ## What's proved
 
-These hold for any flow, limit and distance function. The prover checks them with Ints as the items, and again for the demos' types.
+These hold for any flow, limit and distance function. The prover checks them with Ints as the items, which can stand for any others. It checks the rules about a single call again for the demos' types.
 
 - Every item that was added is within the radius of some landmark, if the distance obeys the triangle inequality among those items. What it gives for refused items doesn't matter.
 - On the same condition, the counts are honest, also after merges: the items can be shared out so that each landmark gets exactly its count, and every item is within the radius of its own landmark. A growth hands each count whole to one landmark.
@@ -84,4 +84,12 @@ These hold for any flow, limit and distance function. The prover checks them wit
 - The costs above hold: the number of distances for an item and for a growth, the number of growths, and the number of items held.
 - No index or arithmetic in the package can fail. Its one `panic`, which `stet add` mentions, is reached only by a cover's 2^63rd item. Your distance function's own panics aren't covered.
 
-It's only tested that a merged landmark's count goes to the nearest older survivor. The proof of the costs counts the calls of one helper, and it's only tested that no distance is measured without it.
+## What's only tested
+
+- That a merged landmark's count goes to the nearest older survivor, and just which landmarks survive. Generated flows are compared with a slow model that remembers every item. They have refused items among the good ones, limits up to 40 (150 in a fixed flow), and distances up to 2^60 and past it.
+- That no distance is measured without the helper whose calls the proof of the costs counts. A script counts the real calls on a flow that reaches the bound.
+- That the `hypot` example is accurate enough for `whole_units`, on points in a row at every scale.
+- That the demos' distances obey the triangle inequality.
+- That the examples above work in a new program, and what `stet add` says of the package.
+
+The limit has to be at least 1, which is checked at run time where your program doesn't prove it.
