@@ -57,3 +57,20 @@ test "points in a row obey the triangle inequality at every scale" (seed: u64) {
     }
   }
 }
+
+// Compass bearings are in degrees, and their distances in thousandths of a degree.
+fn turn_between(a: F64, b: F64) -> Int {
+  turn = (a - b).abs() % 360.0
+  whole_units(min(turn, 360.0 - turn) * 1000.0)
+}
+
+// 0 and 360 are both north, but their lengths to 0.1 come out as 100 and 100.00000000002.
+test "a place that's written in two ways is within the radius in both" {
+  bearings = [0.1, 0.0, 360.0, 180.0]
+  var cover = Cover<F64>.new(2, turn_between)
+  for bearing in bearings { _ = cover.add(bearing) }
+
+  for bearing in bearings {
+    expect cover.landmarks.any(landmark => turn_between(bearing, landmark.item) <= cover.radius)
+  }
+}
