@@ -1,6 +1,7 @@
 // The rules that are about several calls. This file is only here for its proofs.
 import ./landmarks {
-  Cover, Landmark, Limit, Positions, inherited, is_handed_over, max_distance, whole_units,
+  Cover, Landmark, Limit, Positions, inherited, is_handed_over, max_distance, max_length,
+  whole_units,
 }
 
 part proofs/rounding, proofs/tallies
@@ -162,17 +163,24 @@ spec fn center_for(item: Int, centers: [Int], radius: Int, distance: fn(Int, Int
   centers.find_where(center => distance(item, center) <= radius) else centers.size
 }
 
-// If three float lengths miss the triangle inequality by at most a unit, their distances obey it.
-pub proof fn rounding_is_absorbed(direct: F64, first_leg: F64, second_leg: F64) {
+// If the float lengths among three items miss the triangle inequality by at most a unit, their
+// distances obey it.
+pub proof fn rounding_is_absorbed(a: Int, b: Int, c: Int, length: fn(Int, Int) -> F64) {
+  spec direct = length(a, c)
+  spec first_leg = length(a, b)
+  spec second_leg = length(b, c)
+
   require 0.0 <= direct <= first_leg + second_leg + 1.0
-  require whole_units(first_leg) > 0, whole_units(second_leg) > 0
+  require 0.0 <= first_leg <= F64(max_length), 0.0 <= second_leg <= F64(max_length)
 
   claim whole_units(direct) <= whole_units(first_leg) + whole_units(second_leg)
 
-  first = whole_units(first_leg) - 1
-  second = whole_units(second_leg) - 1
-  most = first + second + 1
-  prove first_leg <= F64(first) and second_leg <= F64(second)
-  sums_keep_order(first_leg + second_leg, 1.0, F64(first + second), 1.0)
-  if direct > 0.0 { ceil_stays_under(direct, most) }
+  if first_leg > 0.0 and second_leg > 0.0 {
+    first = whole_units(first_leg) - 1
+    second = whole_units(second_leg) - 1
+    most = first + second + 1
+    prove first_leg <= F64(first) and second_leg <= F64(second)
+    sums_keep_order(first_leg + second_leg, 1.0, F64(first + second), 1.0)
+    if direct > 0.0 { ceil_stays_under(direct, most) }
+  }
 }

@@ -74,3 +74,39 @@ test "a place that's written in two ways is within the radius in both" {
     expect cover.landmarks.any(landmark => turn_between(bearing, landmark.item) <= cover.radius)
   }
 }
+
+// A reading is at a place on a line, which can be written in several ways. Places are a sixth of a
+// unit apart, so that many lengths are next to a whole number.
+type Sixths = Int where 0 <= it <= 24
+type Spelling = Int where 0 <= it <= 2
+data Reading { sixths: Sixths, spelling: Spelling }
+
+// The length is 0 within a place. Any other is off by up to 0.3, in a way that spellings affect.
+fn rough_length(a: Reading, b: Reading, seed: u64) -> F64 {
+  if a.sixths == b.sixths { return 0.0 }
+  codes = [a, b].map(reading => 3 * reading.sixths + reading.spelling).sorted()
+  var rng = random.new(seed +% u64(100 * codes[0] + codes[1]))
+  (F64((a.sixths - b.sixths).abs()) / 6.0 + 0.6 * rng.float() - 0.3).abs()
+}
+
+fn roughly_apart(a: Reading, b: Reading, seed: u64) -> Int { whole_units(rough_length(a, b, seed)) }
+
+type Limit = Int where 1 <= it <= 4
+
+test "rough lengths give distances that a cover can rely on" (
+  limit: Limit,
+  readings: [Reading; 8],
+  seed: u64,
+) {
+  var cover = Cover<Reading>.new(limit, roughly_apart(_, _, seed))
+  for reading in readings { _ = cover.add(reading) }
+
+  for a in readings {
+    expect cover.landmarks.any(landmark => roughly_apart(a, landmark.item, seed) <= cover.radius)
+    for b in readings {
+      for c in readings {
+        expect_triangle([(a, b), (b, c), (a, c)].map(((from, to)) => roughly_apart(from, to, seed)))
+      }
+    }
+  }
+}
