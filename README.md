@@ -50,7 +50,9 @@ It's a named function that returns an Int, and may have stored arguments, as in 
 
 `add` fails with `BadDistance`, and changes nothing, if the nearest landmark's distance is negative or over 2^60, or if an item that it would keep isn't 0 from itself.
 
-For a float length, pick a unit that's too small to matter, and call `whole_units`. It adds less than 2 units, which absorbs an error of up to a third of a unit in each length, so that rounding doesn't break the triangle inequality. Errors grow with the length, so it only accepts lengths up to `max_length`, which is 2^48 units, or 281 million km in millimeters. Up to there, a formula that's right to 1 part in 10^15 is good enough, and a rougher one needs a larger unit. A length that's longer, negative or NaN becomes -1, so that the item is refused. Give a length of 0 only for items that are in the same place.
+For a float length, pick a unit that's too small to matter, and call `whole_units` with the two items and the length between them. It adds less than 2 units, which absorbs an error of up to a third of a unit in each length, so that rounding doesn't break the triangle inequality. Errors grow with the length, so it only accepts lengths up to `max_length`, which is 2^48 units, or 281 million km in millimeters. Up to there, a formula that's right to 1 part in 10^15 is good enough, and a rougher one needs a larger unit. A length that's longer, negative or NaN becomes -1, so that the item is refused.
+
+Only items that are `==` can be 0 apart, and your formula has to treat those alike (0.0 and -0.0 are `==`, but `atan2` tells them apart). Any others are at least 1 apart, even in the same place, as bearings of 0 and 360 are. You can pass just the part of each item that your formula reads, such as its coordinates.
 
 ```stet
 import acme/landmarks { whole_units }
@@ -58,7 +60,7 @@ import acme/landmarks { whole_units }
 data Point { x: F64, y: F64 }  // in meters
 
 fn millimeters_apart(a: Point, b: Point) -> Int {
-  whole_units((a.x - b.x).hypot(a.y - b.y) * 1000.0)
+  whole_units(a, b, (a.x - b.x).hypot(a.y - b.y) * 1000.0)
 }
 ```
 
@@ -80,7 +82,7 @@ These hold for any flow, limit and distance function. The prover checks them wit
 - The radius never shrinks. It grows only for an item that's outside it when there's no room for another landmark, and then it doubles one or more times, or goes from 0 to the witnesses' `gap`. The witnesses are then `limit + 1` items that were added. The closest two are exactly `gap` apart, which is more than half the old radius.
 - No `limit` centers, real items or not, can cover the items with a radius under `lower_bound()`, if the distance obeys the triangle inequality and is the same in both directions among those centers and the witnesses. The radius is at most 8 times that.
 - An item is never refused if it's 0 from itself and its distances to the landmarks are in range. It's always refused if its nearest distance is out of range, or if it would be kept and isn't 0 from itself. A refused item changes nothing.
-- `whole_units` accepts exactly the lengths from 0 to 2^48. It keeps 0, and rounds any other up and adds 1. If one length is at most a unit longer than two others together, and neither of those is 0, their distances obey the triangle inequality. That your formula is so accurate is up to you.
+- `whole_units` accepts exactly the lengths from 0 to 2^48. It keeps a 0 between equal items, and rounds any other length up and adds 1. If it accepts the lengths among three items, and those miss the triangle inequality by at most a unit, their distances obey it. That your formula is so accurate is up to you.
 - The costs above hold: the number of distances for an item and for a growth, the number of growths, and the number of items held.
 - No index or arithmetic in the package can fail. Its one `panic`, which `stet add` mentions, is reached only by a cover's 2^63rd item. Your distance function's own panics aren't covered.
 

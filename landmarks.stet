@@ -237,21 +237,28 @@ pub const unmeasurable = -1
 // up to here an error of 1 part in 10^15, or about nine roundings, is under a third of a unit.
 pub const max_length = 1 << 48
 
-// Turns a float length into a distance. Scale it first, so that 1 is too small to matter.
+// Turns the float length between two items into a distance. Scale it first, so that 1 is too small
+// to matter.
 //
 // Rounding errors make most float lengths break the triangle inequality slightly. So this rounds up
-// and then adds 1, which absorbs errors of up to a third of a unit in each length. A length of 0
-// stays 0, and should only be given for items that are in the same place.
-pub fn whole_units(length: F64) -> Int {
+// and then adds 1, which absorbs errors of up to a third of a unit in each length. Only equal items
+// can be 0 apart, since the lengths from any other two to a third may round differently.
+pub fn whole_units<Item: Equal>(a: Item, b: Item, length: F64) -> Int {
   claim (result != unmeasurable) == (0.0 <= length <= F64(max_length))
-  claim (result == 0) == (length == 0.0)
-  claim if 0.0 < length <= F64(max_length) { F64(result - 1) == length.ceil() }
+  claim (result == 0) == (length == 0.0 and a == b)
+  claim if result != unmeasurable and result != 0 { F64(result - 1) == length.ceil() }
 
-  if length == 0.0 { return 0 }
-  proof if 0.0 < length <= F64(max_length) { prove 1.0 <= length.ceil() <= F64(max_length) }
+  if length == 0.0 {
+    return if a == b { 0 } else { 1 }
+  }
 
+  proof { ceil_stays_in_range(length) }
   units = length.ceil().to_int(1, max_length) else return unmeasurable
   units + 1
+}
+
+proof fn ceil_stays_in_range(length: F64) {
+  claim if 0.0 < length <= F64(max_length) { 1.0 <= length.ceil() <= F64(max_length) }
 }
 
 // The claims above are written in terms of these definitions, which are never compiled. They take a

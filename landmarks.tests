@@ -157,17 +157,19 @@ test "a refusal says what was wrong" {
     == "an item's distance to itself must be 0, but it was 7"
 }
 
-test "whole units round up and add one, except at zero" {
-  expect [0.0, -0.0, 1e-300, 1.0, 1.5].map(whole_units) == [0, 0, 2, 2, 3]
-  expect whole_units(F64(max_length)) == (1 << 48) + 1
+test "whole units round up and add one, except for a length of 0 between equal items" {
+  lengths = [0.0, -0.0, 1e-300, 1.0, 1.5]
+  expect lengths.map(length => whole_units("a", "a", length)) == [0, 0, 2, 2, 3]
+  expect lengths.map(length => whole_units("a", "b", length)) == [1, 1, 2, 2, 3]
+  expect whole_units("a", "b", F64(max_length)) == (1 << 48) + 1
 }
 
 test "a length that can't be a distance is unmeasurable" {
-  expect whole_units(F64(max_length) + 0.0625) == unmeasurable
-  expect whole_units(each(-0.5, F64(max_distance), F64.infinity(), 0.0 / 0.0)) == unmeasurable
+  length = each(F64(max_length) + 0.0625, -0.5, F64(max_distance), F64.infinity(), 0.0 / 0.0)
+  expect whole_units("a", each("a", "b"), length) == unmeasurable
 }
 
-fn in_thousandths(a: F64, b: F64) -> Int { whole_units((a - b).abs() * 1000.0) }
+fn in_thousandths(a: F64, b: F64) -> Int { whole_units(a, b, (a - b).abs() * 1000.0) }
 
 test "whole units obey the triangle inequality where floats and plain rounding don't" {
   var plain_breaks = 0

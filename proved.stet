@@ -173,11 +173,12 @@ pub proof fn rounding_is_absorbed(a: Int, b: Int, c: Int, length: fn(Int, Int) -
   require 0.0 <= direct <= first_leg + second_leg + 1.0
   require 0.0 <= first_leg <= F64(max_length), 0.0 <= second_leg <= F64(max_length)
 
-  claim whole_units(direct) <= whole_units(first_leg) + whole_units(second_leg)
+  claim whole_units(a, c, direct) <= whole_units(a, b, first_leg) + whole_units(b, c, second_leg)
 
-  if first_leg > 0.0 and second_leg > 0.0 {
-    first = whole_units(first_leg) - 1
-    second = whole_units(second_leg) - 1
+  // A leg whose distance is 0 is between equal items, so the other leg is the direct length.
+  first = whole_units(a, b, first_leg) - 1
+  second = whole_units(b, c, second_leg) - 1
+  if first >= 0 and second >= 0 {
     most = first + second + 1
     prove first_leg <= F64(first) and second_leg <= F64(second)
     sums_keep_order(first_leg + second_leg, 1.0, F64(first + second), 1.0)

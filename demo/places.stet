@@ -15,7 +15,7 @@ fn meters_between(a: Place, b: Place) -> Int {
 
   // Rounding can take this just past 1 for places on opposite sides of the earth.
   haversine = (north * north + narrowing * east * east).clamp(0.0, 1.0)
-  whole_units(2.0 * earth_radius_meters * haversine.sqrt().asin())
+  whole_units(a, b, 2.0 * earth_radius_meters * haversine.sqrt().asin())
 }
 
 const cities: List<Place> = [

@@ -3,7 +3,7 @@
 part of proved
 
 proof fn sums_keep_order(a: F64, b: F64, above_a: F64, above_b: F64) {
-  require 0.0 < a <= above_a <= 1e16, 0.0 < b <= above_b <= 1e16
+  require 0.0 <= a <= above_a <= 1e16, 0.0 < b <= above_b <= 1e16
 
   claim a + b <= above_a + above_b
 }

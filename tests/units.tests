@@ -7,7 +7,7 @@ fn expect_triangle(sides: [Int]) {
   if not sides.has(unmeasurable) { expect sides.all(side => side <= sides.sum() - side) }
 }
 
-fn along_line(a: Int, b: Int) -> Int { whole_units(F64((a - b).abs())) }
+fn along_line(a: Int, b: Int) -> Int { whole_units(a, b, F64((a - b).abs())) }
 
 test "places that are too far apart for a float to be exact are refused" {
   (middle, far) = ((1 << 55) + 3, (1 << 56) + 9)
@@ -22,7 +22,7 @@ test "places that are too far apart for a float to be exact are refused" {
 data Point { x: F64, y: F64 }
 
 fn millimeters_apart(a: Point, b: Point) -> Int {
-  whole_units((a.x - b.x).hypot(a.y - b.y) * 1000.0)
+  whole_units(a, b, (a.x - b.x).hypot(a.y - b.y) * 1000.0)
 }
 
 fn sides_of(a: Point, b: Point, c: Point) -> [Int; 3] {
@@ -61,7 +61,7 @@ test "points in a row obey the triangle inequality at every scale" (seed: u64) {
 // Compass bearings are in degrees, and their distances in thousandths of a degree.
 fn turn_between(a: F64, b: F64) -> Int {
   turn = (a - b).abs() % 360.0
-  whole_units(min(turn, 360.0 - turn) * 1000.0)
+  whole_units(a, b, min(turn, 360.0 - turn) * 1000.0)
 }
 
 // 0 and 360 are both north, but their lengths to 0.1 come out as 100 and 100.00000000002.
@@ -89,7 +89,9 @@ fn rough_length(a: Reading, b: Reading, seed: u64) -> F64 {
   (F64((a.sixths - b.sixths).abs()) / 6.0 + 0.6 * rng.float() - 0.3).abs()
 }
 
-fn roughly_apart(a: Reading, b: Reading, seed: u64) -> Int { whole_units(rough_length(a, b, seed)) }
+fn roughly_apart(a: Reading, b: Reading, seed: u64) -> Int {
+  whole_units(a, b, rough_length(a, b, seed))
+}
 
 type Limit = Int where 1 <= it <= 4
 
