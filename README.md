@@ -69,7 +69,7 @@ fn millimeters_apart(a: Point, b: Point) -> Int {
     stet build demo/places.stet -o tmp/places && tmp/places
     stet build demo/messages.stet -o tmp/messages && tmp/messages < demo/sample.log
 
-The first summarizes a million made-up locations. The second picks examples from the lines that you give it, such as a log's. Each takes about a second for a million items.
+The first summarizes a million made-up locations. The second picks examples from the lines that you give it, such as a log's. Each takes about a second for a million items. Lines of many thousands of words are slower: comparing two takes time in proportion to their length times the number of words that differ.
 
 ## What's proved
 

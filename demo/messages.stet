@@ -5,16 +5,34 @@ import landmarks { Cover }
 import printf
 
 // The fewest words that have to be added, removed or replaced to turn one message into the other.
+// The work grows with their length times the answer, so long messages are quick if they're similar.
 fn words_changed(a: Text, b: Text) -> Int {
+  source = a.words().list()
   target = b.words().list()
+
+  // Most messages are short enough for the first try to consider every way.
+  var drift = (source.size - target.size).abs() + 16
+  loop {
+    // A way that drifts farther takes more than `drift` changes, so it couldn't beat this one.
+    changes = changes_within(source, target, drift)
+    if changes <= drift { return changes }
+    drift *= 2
+  }
+}
+
+// The cost of a way to turn `source` into `target`, which is at least as good as any that keeps
+// each word within `drift` places of where it was.
+fn changes_within(source: [Str], target: [Str], drift: Int) -> Int {
+  require drift >= (source.size - target.size).abs()
 
   // Entry n is the cost of turning the words that have been read into the target's first n.
   var costs = List.filled_by(target.size + 1, n => n)
-  for word in a.words() {
-    var diagonal = costs[0]
-    costs[0] += 1
-    for at, wanted in target {
-      replacing = diagonal + if word == wanted { 0 } else { 1 }
+  for words_read, word in source {
+    first = max(words_read - drift, 0)
+    var diagonal = costs[first]
+    costs[first] = words_read + 1
+    for at in first..min(words_read + drift + 1, target.size) {
+      replacing = diagonal + if word == target[at] { 0 } else { 1 }
       diagonal = costs[at + 1]
       costs[at + 1] = min(replacing, min(costs[at], diagonal) + 1)
     }

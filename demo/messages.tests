@@ -1,3 +1,5 @@
+import random
+
 test words_changed {
   "", ""                             => 0
   "", "disk full"                    => 2
@@ -15,6 +17,36 @@ test "changed words are a distance" (a: [Word], b: [Word], c: [Word]) {
   (first, second, third) = (message(a), message(b), message(c))
   expect words_changed(first, second) == words_changed(second, first)
   expect words_changed(first, third) <= words_changed(first, second) + words_changed(second, third)
+}
+
+// Fills in the cost from every start of one message to every start of the other.
+fn changes_by_full_table(source: [Int], target: [Int]) -> Int {
+  var costs = List.filled_by(source.size + 1, i => List.filled_by(target.size + 1, j => i + j))
+  for i, word in source {
+    for j, wanted in target {
+      replacing = costs[i][j] + if word == wanted { 0 } else { 1 }
+      costs[i + 1][j + 1] = min(replacing, min(costs[i][j + 1], costs[i + 1][j]) + 1)
+    }
+  }
+
+  costs[source.size][target.size]
+}
+
+type RunSize = Int where 0 <= it <= 70
+
+// The shared words drift as far as the runs around them differ, which can be past the first tries.
+test "changed words agree with a full table, however far the words drift" (
+  seed: u64,
+  sizes: [RunSize; 5],
+  has_few_words: Bool,
+) {
+  var rng = random.new(seed)
+  runs =
+    sizes.map(size => List.filled_by(size, _ => rng.below(if has_few_words { 3 } else { 999 })))
+  source = runs[0] + runs[1] + runs[2]
+  target = runs[3] + runs[1] + runs[4]
+  texts = [source, target].map(words => words.map(word => "{word}").join(" "))
+  expect words_changed(texts[0], texts[1]) == changes_by_full_table(source, target)
 }
 
 test "one odd message stands out from many similar ones" {
