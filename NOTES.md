@@ -1,8 +1,9 @@
 # Notes
 
 ## Open questions about the spec
-- **How far apart do witnesses have to be to "force" the radius to grow?** The spec doesn't say. Here they are one more item than the limit, each more than half the old radius from all the others. That keeps the radius under 8 times the best possible, but doesn't show that no other choice of landmarks could have kept the old radius: the items that were forgotten can't be chosen again.
+- **How far apart do witnesses have to be to "force" the radius to grow?** The spec doesn't say. Here they are one more item than the limit, each more than half the old radius from all the others. That keeps the radius under 8 times the best possible, but doesn't show that no other choice of landmarks could have kept the old radius: the items that were forgotten can't be chosen again. With a limit of 3, the items 0, 10, 100, 130, 155 and 500 end by doubling the radius from 40 to 80, though 0, 130 and 500 cover them all within 30.
 - **What kind of number is a distance?** Here it's a whole number, in a unit that the user chooses, since rounding makes most float distances break the triangle inequality, and then an item can end up just outside the radius. `whole_units` converts a float length, but refuses one over 2^48 units. A limit of 2^53 would do for a length that's rounded just once, but the README's own example breaks the inequality below that.
+- **Should a float length that's too long refuse an item that's close to another landmark?** Here it does, though an Int distance over 2^60 only matters if it's the nearest. With landmarks at 0 and 2^48, `add` and `nearest` refuse -5, even if it was accepted earlier. Calling such a length "very far" would accept it, but would break the triangle inequality without a word.
 
 ## Rules that must always hold
 1. Every item that I've ever added is within the reported radius of some landmark.

@@ -50,7 +50,7 @@ It's a named function that returns an Int, and may have stored arguments, as in 
 
 `add` fails with `BadDistance`, and changes nothing, if the nearest landmark's distance is negative or over 2^60, or if an item that it would keep isn't 0 from itself.
 
-For a float length, pick a unit that's too small to matter, and call `whole_units` with the two items and the length between them. It adds less than 2 units, which absorbs an error of up to a third of a unit in each length, so that rounding doesn't break the triangle inequality. Errors grow with the length, so it only accepts lengths up to `max_length`, which is 2^48 units, or 281 million km in millimeters. Up to there, a formula that's right to 1 part in 10^15 is good enough, and a rougher one needs a larger unit. A length that's longer, negative or NaN becomes -1, so that the item is refused.
+For a float length, pick a unit that's too small to matter, and call `whole_units` with the two items and the length between them. It adds less than 2 units, which absorbs an error of up to a third of a unit in each length, so that rounding doesn't break the triangle inequality. Errors grow with the length, so it only accepts lengths up to `max_length`, which is 2^48 units, or 281 million km in millimeters. Up to there, a formula that's right to 1 part in 10^15 is good enough, and a rougher one needs a larger unit. A length that's longer, negative or NaN becomes -1. If that's the distance to any landmark, `add` and `nearest` refuse the item, so leave out wild values: one that comes first is kept, and gets every ordinary item refused.
 
 Only items that are `==` can be 0 apart, and your formula has to treat those alike (0.0 and -0.0 are `==`, but `atan2` tells them apart). Any others are at least 1 apart, even in the same place, as bearings of 0 and 360 are. You can pass just the part of each item that your formula reads, such as its coordinates.
 
@@ -91,7 +91,9 @@ These hold for any flow, limit and distance function. The prover checks them wit
 - That a merged landmark's count goes to the nearest older survivor, and just which landmarks survive. Generated flows are compared with a slow model that remembers every item. They have refused items among the good ones, limits up to 40 (150 in a fixed flow), and distances up to 2^60 and past it.
 - That no distance is measured without the helper whose calls the proof of the costs counts. A script counts the real calls on a flow that reaches the bound.
 - That the `hypot` example is accurate enough for `whole_units`, on points in a row at every scale.
-- That the demos' distances obey the triangle inequality.
+- That `whole_units` leaves every accepted item within the radius when some are over 2^48 apart. Those have no distance, so the proofs about covering don't apply.
+- Which `BadDistance` a refusal gives, and that `lower_bound()` is exactly half the gap, rounded up.
+- That the demos' distances obey the triangle inequality, and that the messages demo counts changed words correctly, and quickly for long lines that are similar.
 - That the examples above work in a new program, and what `stet add` says of the package.
 
 The limit has to be at least 1, which is checked at run time where your program doesn't prove it.

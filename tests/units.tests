@@ -112,3 +112,31 @@ test "rough lengths give distances that a cover can rely on" (
     }
   }
 }
+
+// Each place is near a multiple of 2^46, so lengths fall on either side of the longest.
+type Quarters = Int where -6 <= it <= 6
+type Nudge = Int where -2 <= it <= 2
+
+// Two such items have no distance, so the claims about a flow don't apply.
+test "accepted items are covered even if some are too far apart to measure" (
+  limit: Limit,
+  places: [(Quarters, Nudge)],
+) {
+  var cover = Cover<Int>.new(limit, along_line), added = List<Int>()
+  for (quarters, nudge) in places {
+    place = quarters * (1 << 46) + nudge
+    _ = cover.add(place) catch _ { continue }
+    added.push(place)
+    for item in added {
+      expect cover.landmarks.any(landmark => (item - landmark.item).abs() <= cover.radius)
+    }
+  }
+}
+
+test "a landmark that's too far away to measure gets an item refused, even beside another" {
+  var cover = Cover<Int>.new(2, along_line)
+  for place in [0, -5, 100, 1 << 48] { _ = cover.add(place) }
+  expect cover.landmarks.map(landmark => landmark.item) == [0, 1 << 48] and cover.radius > 5
+  expect cover.nearest(-5) fails :out_of_range(unmeasurable)
+  expect cover.add(-5) fails :out_of_range(unmeasurable)
+}
