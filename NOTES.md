@@ -13,7 +13,7 @@
 5. The radius is never more than 8 times the best that any choice of that many landmarks could have.
 6. An item that's refused changes nothing.
 7. An item costs at most `limit + 1` distances, and a growth `limit` squared more. The radius grows at most 62 times.
-8. If my float lengths are right to a third of a unit, and the same for items that are `==`, `whole_units` turns them into distances that obey the triangle inequality, or else refuses them.
+8. If my float lengths are right to a third of a unit, and my formula treats items that are `==` alike, `whole_units` turns them into distances that obey the triangle inequality, or else refuses them.
 
 ## Other rules
 - The radius is 0 until there are more distinct items than the limit. It then becomes the distance between the closest two, and every later growth is one or more doublings.
