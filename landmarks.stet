@@ -14,8 +14,17 @@ pub const max_distance = 1 << 60
 // The most landmarks that a cover may keep.
 pub type Limit = Int where it >= 1
 
-// An item that was kept, and the number of items that it stands for, itself included.
-pub data Landmark<Item: Owned + Copy> { item: Item, count: Int }
+// An item that was kept, and what it stands for.
+pub data Landmark<Item: Owned + Copy> {
+  item: Item,
+  number: Int,  // Accepted items are numbered from 1.
+  count: Int,   // How many items are counted under it, itself included.
+}
+
+// A landmark that stands only for itself.
+fn lone_landmark<Item: Owned + Copy>(item: Item, number: Int) -> Landmark<Item> {
+  Landmark { item, number, count: 1 }
+}
 
 // The position of an item's nearest landmark, and how far away that is.
 pub data Nearest { index: Size, distance: Int }
@@ -53,6 +62,8 @@ pub type Cover<Item: Owned + Copy> {
   claim @landmarks.size <= @limit
   claim @landmarks.sum(landmark => landmark.count) == @seen
   claim every landmark in @landmarks { landmark.count >= 1 }
+  claim every landmark in @landmarks { 1 <= landmark.number <= @seen }
+  claim are_oldest_first(@landmarks)
   claim 0 <= @radius < 4 * max_distance
 
   // This is what makes the landmarks good witnesses, when the radius next has to grow.
@@ -127,12 +138,13 @@ pub fn Cover.add(edit self, item: Item) -> Outcome fails BadDistance {
       and @landmarks.size == old @landmarks.size
       and every index, before in old @landmarks {
         identical(@landmarks[index].item, before.item)
+          and @landmarks[index].number == before.number
           and @landmarks[index].count == before.count + if index == found.index { 1 } else { 0 }
       }
   }
 
   claim if succeeds and result is :kept {
-    identical(@landmarks, old @landmarks + [Landmark { item, count: 1 }])
+    identical(@landmarks, old @landmarks + [lone_landmark(item, @seen)])
   }
 
   claim if succeeds and result is :grew {
@@ -159,7 +171,7 @@ pub fn Cover.add(edit self, item: Item) -> Outcome fails BadDistance {
   claim if succeeds and result is :grew {
     any heirs: Positions {
       is_handed_over(
-        old @landmarks + [Landmark { item, count: 1 }],
+        old @landmarks + [lone_landmark(item, @seen)],
         @landmarks,
         heirs,
         @radius - old @radius,
@@ -179,10 +191,10 @@ pub fn Cover.add(edit self, item: Item) -> Outcome fails BadDistance {
   to_itself = measure(item, item, @distance)
   if to_itself != 0 { fail :not_zero_to_itself(to_itself) }
 
-  newcomer = Landmark { item, count: 1 }
+  add_to_count(edit @seen, 1)
+  newcomer = lone_landmark(item, @seen)
   if @landmarks.size < @limit {
     @landmarks.push(newcomer)
-    add_to_count(edit @seen, 1)
     return :kept
   }
 
@@ -196,7 +208,6 @@ pub fn Cover.add(edit self, item: Item) -> Outcome fails BadDistance {
   @landmarks = merged(crowd, max(gap, radius / 2), @distance)
   @radius = radius
   @witnesses = Witnesses { items: crowd.map(landmark => landmark.item), gap }
-  add_to_count(edit @seen, 1)
   :grew
 }
 
@@ -205,6 +216,16 @@ fn add_to_count(edit count: Int, more: Int) {
 }
 
 fn too_many_items() -> never { panic("a cover can't count 2^63 items") }
+
+// Finds the landmark that has this number. Returns none if no landmark has it now.
+pub fn Cover.landmark(self, number: Int) -> read Landmark<Item>? {
+  claim (result is none) == every landmark in @landmarks { landmark.number != number }
+  claim every landmark in @landmarks {
+    if landmark.number == number { result is some(found) and identical(found, landmark) }
+  }
+
+  @landmarks.first_where(landmark => landmark.number == number)
+}
 
 // Finds the landmark that's nearest to an item, without adding the item. The oldest wins a tie.
 // Returns none if there are no landmarks yet.
@@ -350,6 +371,13 @@ pub spec fn inherited<Item: Owned + Copy>(
   last = heirs.size - 1
   inherited(before, heirs[..last], index)
     + if heir == index and last < before.size { before[last].count } else { 0 }
+}
+
+// Whether the landmarks' numbers rise, so that no two are the same.
+pub spec fn are_oldest_first<Item: Owned + Copy>(landmarks: [Landmark<Item>]) -> Bool {
+  every newer in 0..landmarks.size {
+    every older in 0..newer { landmarks[older].number < landmarks[newer].number }
+  }
 }
 
 // Whether every two landmarks are more than `gap` apart.

@@ -25,6 +25,16 @@ test "a new item is kept, and a repeat is counted" {
   expect cover.radius == 0 and cover.seen == 3
 }
 
+test "a landmark keeps its item's number through growths, and is found by it" {
+  cover = cover_of(3, [20, 21, 20, 23, 90, 22, -40, 19])
+  expect cover.landmarks.map(landmark => (landmark.item, landmark.number))
+    == [(20, 1), (90, 5), (-40, 7)]
+  expect cover.landmark(5)?.item == 90
+
+  // #3 was never a landmark, and #4 was merged.
+  expect cover.landmark(each(0, 3, 4, 9, -1, Int.max_value())) is none
+}
+
 test "the nearest landmark is found, and the oldest wins a tie" {
   cover = cover_of(3, [30, 10, 20])
   expect cover.nearest(12) == Nearest { index: 1, distance: 2 }
@@ -98,7 +108,7 @@ test "the largest count is reached without a panic, by a repeat or by a merge" {
   var cover = Cover<Int> {
     distance: along_line,
     limit: 1,
-    landmarks: [Landmark { item: 0, count: most - 1 }],
+    landmarks: [Landmark { ..lone_landmark(0, 1), count: most - 1 }],
     seen: most - 1,
   }
 

@@ -48,7 +48,7 @@ pub fn cover_flow(
 
     spec before = so_far
     outcome = so_far.add(item) catch _ { continue }
-    spec crowd = before.landmarks + [Landmark { item, count: 1 }]
+    spec crowd = before.landmarks + [Landmark { item, number: so_far.seen, count: 1 }]
     proof if obeys_triangle_inequality_among(accepted + [item], so_far.distance) {
       prove obeys_triangle_inequality_among(accepted, so_far.distance)
       if outcome is :covered(found) {
@@ -57,7 +57,9 @@ pub fn cover_flow(
           so_far.distance,
         )
       } else {
-        keeping_keeps_tally(accepted, item, before.landmarks, before.radius, so_far.distance)
+        keeping_keeps_tally(
+          accepted, item, so_far.seen, before.landmarks, before.radius, so_far.distance,
+        )
         if outcome is :grew {
           merging_keeps_tally(
             accepted + [item],

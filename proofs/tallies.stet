@@ -33,11 +33,12 @@ proof fn counting_keeps_tally(
 proof fn keeping_keeps_tally(
   items: [Int],
   item: Int,
+  number: Int,
   before: [Landmark<Int>],
   radius: Int,
   distance: fn(Int, Int) -> Int,
 ) {
-  spec after = before + [Landmark { item, count: 1 }]
+  spec after = before + [Landmark { item, number, count: 1 }]
 
   require is_tallied(items, before, radius, distance), distance(item, item) <= radius
 

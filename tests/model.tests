@@ -1,6 +1,6 @@
 // Compares a cover with a slow model, which is written from README.md and NOTES.md. The model keeps
 // every item, in the group of the landmark that it's counted under.
-import landmarks { BadDistance, Cover, Nearest, Outcome, Witnesses }
+import landmarks { BadDistance, Cover, Landmark, Nearest, Outcome, Witnesses }
 import random
 
 const farthest = 1 << 60
@@ -32,26 +32,38 @@ fn measure(a: Spot, b: Spot, metric: Metric) -> Int {
   }
 }
 
-// The first item of a group is its landmark.
+data Member { spot: Spot, number: Int }
+
+// The first member of a group is its landmark.
+type Group { members: List<Member> }
+
+fn Group.spot(self) -> Spot { @members[0].spot }
+fn Group.number(self) -> Int { @members[0].number }
+
+fn Group.landmark(self) -> Landmark<Spot> {
+  Landmark { item: @spot(), number: @number(), count: @members.size }
+}
+
 type Model {
   limit: Int,
   metric: Metric,
-  groups: List<List<Spot>> = [],
+  groups: List<Group> = [],
   radius: Int = 0,
   witnesses: Witnesses<Spot>? = none,
 }
 
-fn nearest_group(groups: [List<Spot>], spot: Spot, metric: Metric) -> Nearest? {
-  distances = groups.map(group => measure(spot, group[0], metric))
+fn nearest_group(groups: [Group], spot: Spot, metric: Metric) -> Nearest? {
+  distances = groups.map(group => measure(spot, group.spot(), metric))
   distance = try distances.min()
   Nearest { index: try distances.find(distance), distance }
 }
 
 fn Model.add(edit self, spot: Spot) -> Outcome fails BadDistance {
+  member = Member { spot, number: @groups.sum(group => group.members.size) + 1 }
   if nearest_group(@groups, spot, @metric) is some(found) {
     if found.distance < 0 or found.distance > farthest { fail :out_of_range(found.distance) }
     if found.distance <= @radius {
-      @groups[found.index].push(spot)
+      @groups[found.index].members.push(member)
       return :covered(found)
     }
   }
@@ -59,14 +71,14 @@ fn Model.add(edit self, spot: Spot) -> Outcome fails BadDistance {
   to_itself = measure(spot, spot, @metric)
   if to_itself != 0 { fail :not_zero_to_itself(to_itself) }
 
-  @groups.push([spot])
+  @groups.push(Group { members: [member] })
   if @groups.size <= @limit { return :kept }
   @grow()
   :grew
 }
 
 fn Model.grow(edit self) {
-  items = @groups.map(group => group[0])
+  items = @groups.map(group => group.spot())
   var gaps = List<Int>()
   for index, a in items {
     for b in items[index + 1..] { gaps.push(measure(a, b, @metric)) }
@@ -79,11 +91,11 @@ fn Model.grow(edit self) {
   @radius = if @radius == 0 { gap } else { 2 * @radius }
   while @radius < needed { @radius *= 2 }
 
-  var survivors = List<List<Spot>>()
+  var survivors = List<Group>()
   for group in @groups {
-    found = nearest_group(survivors, group[0], @metric)
+    found = nearest_group(survivors, group.spot(), @metric)
     if found is some(heir) and (heir.distance <= gap or 2 * heir.distance <= @radius) {
-      survivors[heir.index].extend(group)
+      survivors[heir.index].members.extend(group.members)
     } else {
       survivors.push(group)
     }
@@ -118,22 +130,26 @@ fn checked_answers(limit: Int, spots: [Spot], metric: Metric) -> List<Answer> {
     expect answer == expected
     if answer is :refused(_) { expect cover == before }
 
-    expect cover.landmarks.map(each => (each.item, each.count))
-      == model.groups.map(group => (group[0], group.size))
+    expect cover.landmarks == model.groups.map(group => group.landmark())
     expect cover.radius == model.radius and cover.witnesses == model.witnesses
-    expect cover.seen == model.groups.sum(group => group.size)
+    expect cover.seen == model.groups.sum(group => group.members.size)
 
     // Every item is counted under a landmark that's within the radius of it.
     for group in model.groups {
-      expect group.all(member => measure(member, group[0], metric) <= cover.radius)
+      expect group.members.all(member => measure(member.spot, group.spot(), metric) <= cover.radius)
     }
 
     answers.push(answer)
   }
 
+  for number in 0..=cover.seen + 1 {
+    group = model.groups.first_where(each => each.number() == number)
+    expect cover.landmark(number) == group.map(each => each.landmark())
+  }
+
   expect cover.radius.ceil_div(8) <= cover.lower_bound()
   if metric is :columns and cover.radius > 0 {
-    places = model.groups.flat_map(group => group.map(member => member.x))
+    places = model.groups.flat_map(group => group.members.map(member => member.spot.x))
     expect centers_needed(places, cover.lower_bound() - 1) > limit
   }
 
