@@ -41,11 +41,18 @@ BadDistance is Shown {
   }
 }
 
+// A landmark left in a growth, and its `count` items went to its heir, which is `distance` away.
+// `departing` and `heir` are their numbers.
+pub data Merge { departing: Int, heir: Int, count: Int, distance: Int }
+
 // What became of a new item.
 pub type Outcome =
-  | covered(Nearest)  // It was within the radius, and was counted under its nearest landmark.
-  | kept  // It's now the last landmark.
-  | grew  // There was no room for it, so the radius grew and some landmarks were merged.
+  | covered(Nearest)   // It was within the radius, and was counted under its nearest landmark.
+  | kept               // It's now the last landmark.
+  | grew(List<Merge>)  // There was no room, so the radius grew. The oldest to depart is first.
+
+// An accepted item's number, and the number of the landmark that it's now counted under.
+pub data Receipt { number: Int, landmark: Int, outcome: Outcome }
 
 // The reason for the radius: one more item than the limit, with no two closer than `gap`. However
 // landmarks were chosen, two of these items would have to share one.
@@ -86,7 +93,7 @@ pub fn Cover.new(limit: Limit, take distance: fn(Item, Item) -> Int) -> Cover<It
 
 // Counts the item under its nearest landmark if that's within the radius, and otherwise keeps it.
 // If that makes one landmark too many, it grows the radius and merges the closest ones.
-pub fn Cover.add(edit self, item: Item) -> Outcome fails BadDistance {
+pub fn Cover.add(edit self, item: Item) -> Receipt fails BadDistance {
   spec was_covered = covers(old @landmarks, old @radius, item, old @distance)
 
   claim if fails { identical(self, old self) } else { @seen == old @seen + 1 }
@@ -103,7 +110,7 @@ pub fn Cover.add(edit self, item: Item) -> Outcome fails BadDistance {
   }
 
   // Landmarks are real items, and one that's kept is 0 from itself.
-  claim if succeeds and result is not :covered(_) { @distance(item, item) == 0 }
+  claim if succeeds and result.outcome is not :covered(_) { @distance(item, item) == 0 }
   claim every landmark in @landmarks {
     identical(landmark.item, item) or has_item(old @landmarks, landmark.item)
   }
@@ -117,23 +124,23 @@ pub fn Cover.add(edit self, item: Item) -> Outcome fails BadDistance {
   }
 
   claim if succeeds {
-    match result {
+    match result.outcome {
       :covered(_) => was_covered
       :kept => not was_covered and old @landmarks.size < @limit
-      :grew => not was_covered and old @landmarks.size == @limit
+      :grew(_) => not was_covered and old @landmarks.size == @limit
     }
   }
 
   // An item costs a distance for each landmark and one to itself, and a growth `limit` squared
   // more.
   claim measure.calls.size
-    <= @limit + 1 + if succeeds and result is :grew { @limit * @limit } else { 0 }
+    <= @limit + 1 + if succeeds and result.outcome is :grew(_) { @limit * @limit } else { 0 }
 
   // The package's one panic takes 2^63 items.
   claim before too_many_items() { old @seen == Int.max_value() }
 
   // Unless the radius grows, just one landmark changes.
-  claim if succeeds and result is :covered(found) {
+  claim if succeeds and result.outcome is :covered(found) {
     is_nearest(found, old @landmarks, item, @distance)
       and @landmarks.size == old @landmarks.size
       and every index, before in old @landmarks {
@@ -143,11 +150,11 @@ pub fn Cover.add(edit self, item: Item) -> Outcome fails BadDistance {
       }
   }
 
-  claim if succeeds and result is :kept {
+  claim if succeeds and result.outcome is :kept {
     identical(@landmarks, old @landmarks + [lone_landmark(item, @seen)])
   }
 
-  claim if succeeds and result is :grew {
+  claim if succeeds and result.outcome is :grew(_) {
     @radius > old @radius
       and @radius >= 2 * old @radius
       and @witnesses is some(witnesses)
@@ -158,7 +165,7 @@ pub fn Cover.add(edit self, item: Item) -> Outcome fails BadDistance {
   }
 
   // The witnesses' gap is exact. It's the first radius, and each later one comes by doubling.
-  claim if succeeds and result is :grew and @witnesses is some(witnesses) {
+  claim if succeeds and result.outcome is :grew(_) and @witnesses is some(witnesses) {
     not are_apart(witnesses.items, witnesses.gap + 1, @distance)
       and if old @radius == 0 {
         @radius == witnesses.gap
@@ -168,7 +175,7 @@ pub fn Cover.add(edit self, item: Item) -> Outcome fails BadDistance {
   }
 
   // A growth hands each count whole to one landmark, which is no farther away than the radius grew.
-  claim if succeeds and result is :grew {
+  claim if succeeds and result.outcome is :grew(_) {
     any heirs: Positions {
       is_handed_over(
         old @landmarks + [lone_landmark(item, @seen)],
@@ -184,7 +191,8 @@ pub fn Cover.add(edit self, item: Item) -> Outcome fails BadDistance {
   if nearest is some(found) and found.distance <= @radius {
     add_to_count(edit @landmarks[found.index].count, 1)
     add_to_count(edit @seen, 1)
-    return :covered(found)
+    landmark = @landmarks[found.index].number
+    return Receipt { number: @seen, landmark, outcome: :covered(found) }
   }
 
   // Without this, a first item that can't be measured would be kept, and spoil every later call.
@@ -195,7 +203,7 @@ pub fn Cover.add(edit self, item: Item) -> Outcome fails BadDistance {
   newcomer = lone_landmark(item, @seen)
   if @landmarks.size < @limit {
     @landmarks.push(newcomer)
-    return :kept
+    return Receipt { number: @seen, landmark: @seen, outcome: :kept }
   }
 
   crowd = @landmarks + [newcomer]
@@ -205,10 +213,13 @@ pub fn Cover.add(edit self, item: Item) -> Outcome fails BadDistance {
 
   // Merging within the gap makes room, and merging within half the radius keeps the survivors far
   // enough apart to justify the next growth. Merging any more would throw examples away.
-  @landmarks = merged(crowd, max(gap, radius / 2), @distance)
+  (survivors, merges) = merged(crowd, max(gap, radius / 2), @distance)
+  @landmarks = survivors
   @radius = radius
   @witnesses = Witnesses { items: crowd.map(landmark => landmark.item), gap }
-  :grew
+
+  landmark = if merges.last() is some(last) and last.departing == @seen { last.heir } else { @seen }
+  Receipt { number: @seen, landmark, outcome: :grew(merges) }
 }
 
 fn add_to_count(edit count: Int, more: Int) {

@@ -6,6 +6,10 @@ fn cover_of(limit: Limit, items: [Int]) -> Cover<Int> {
   cover
 }
 
+fn merge(departing: Int, heir: Int, count: Int, distance: Int) -> Merge {
+  Merge { departing, heir, count, distance }
+}
+
 // Lists each landmark with its count.
 fn Cover.pairs(self) -> List<(Item, Int)> {
   @landmarks.map(landmark => (landmark.item, landmark.count))
@@ -19,8 +23,8 @@ test "an empty cover has no landmarks" {
 
 test "a new item is kept, and a repeat is counted" {
   var cover = cover_of(3, [10])
-  expect cover.add(20) == :kept
-  expect cover.add(20) == :covered(Nearest { index: 1, distance: 0 })
+  expect cover.add(20).outcome == :kept
+  expect cover.add(20).outcome == :covered(Nearest { index: 1, distance: 0 })
   expect cover.pairs() == [(10, 1), (20, 2)]
   expect cover.radius == 0 and cover.seen == 3
 }
@@ -35,6 +39,37 @@ test "a landmark keeps its item's number through growths, and is found by it" {
   expect cover.landmark(each(0, 3, 4, 9, -1, Int.max_value())) is none
 }
 
+test "each item is told its number and its landmark's, and a growth lists its merges" {
+  var cover = cover_of(3, []), receipts = List<Receipt>(), radii = List<Int>()
+  for item in [20, 21, 20, 23, 90, 22, -40, 19] {
+    receipts.push(cover.add(item))
+    radii.push(cover.radius)
+  }
+
+  expect receipts.map(receipt => receipt.number) == [1, 2, 3, 4, 5, 6, 7, 8]
+  expect receipts.map(receipt => receipt.landmark) == [1, 2, 1, 4, 5, 4, 7, 1]
+  expect receipts[4].outcome == :grew([merge(2, 1, 1, 1)]) and radii[4] == 1
+  expect receipts[6].outcome == :grew([merge(4, 1, 2, 3)]) and radii[6] == 4
+}
+
+test "an item that's merged as it arrives is the last merge, and is reported under its heir" {
+  var cover = cover_of(3, [0, 10, 20])
+  merges = [merge(2, 1, 1, 10), merge(4, 3, 1, 10)]
+  expect cover.add(30) == Receipt { number: 4, landmark: 3, outcome: :grew(merges) }
+  expect cover.radius == 10
+}
+
+test "a refused item takes no number" {
+  var cover = cover_of(2, [5])
+  before = copy cover
+  expect cover.add((1 << 61) + 5) fails :out_of_range(2 * max_distance)
+  expect cover == before
+
+  repeat = cover.add(5)
+  expect repeat.number == 2 and repeat.landmark == 1
+  expect cover.add(7) == Receipt { number: 3, landmark: 3, outcome: :kept }
+}
+
 test "the nearest landmark is found, and the oldest wins a tie" {
   cover = cover_of(3, [30, 10, 20])
   expect cover.nearest(12) == Nearest { index: 1, distance: 2 }
@@ -44,7 +79,7 @@ test "the nearest landmark is found, and the oldest wins a tie" {
 
 test "the first radius is the distance between the closest two items" {
   var cover = cover_of(3, [0, 100, 100, 107])
-  expect cover.add(200) == :grew
+  expect cover.add(200).outcome is :grew(_)
   expect cover.radius == 7
   expect cover.pairs() == [(0, 1), (100, 3), (200, 1)]
 }
@@ -52,30 +87,30 @@ test "the first radius is the distance between the closest two items" {
 test "an item on the edge of the radius is covered, and one just past it isn't" {
   var cover = cover_of(3, [0, 5, 10, 15])
   expect cover.radius == 5 and cover.pairs() == [(0, 2), (10, 2)]
-  expect cover.add(-5) == :covered(Nearest { index: 0, distance: 5 })
-  expect cover.add(-6) == :kept
+  expect cover.add(-5).outcome == :covered(Nearest { index: 0, distance: 5 })
+  expect cover.add(-6).outcome == :kept
   expect cover.radius == 5
 }
 
 test "the radius doubles as often as it takes to make room" {
   var cover = cover_of(2, [0, 4, 100])
   expect cover.radius == 4
-  expect cover.add(105) == :grew
+  expect cover.add(105).outcome is :grew(_)
   expect cover.radius == 16 and cover.pairs() == [(0, 2), (100, 2)]
-  expect cover.add(117) == :grew
+  expect cover.add(117).outcome is :grew(_)
   expect cover.radius == 64 and cover.pairs() == [(0, 2), (100, 3)]
 }
 
 test "one doubling is enough when two landmarks are within the old radius" {
   var cover = cover_of(3, [0, 10, 100, 130, 155])
   expect cover.radius == 40 and cover.pairs() == [(0, 2), (100, 1), (130, 2)]
-  expect cover.add(500) == :grew
+  expect cover.add(500).outcome is :grew(_)
   expect cover.radius == 80 and cover.pairs() == [(0, 2), (100, 3), (500, 1)]
 }
 
 test "a merged landmark's count goes to the nearest older survivor, and not the first in reach" {
   var cover = cover_of(4, [0, 10, 500, 1000, 1030])
-  expect cover.add(1018) == :grew
+  expect cover.add(1018).outcome is :grew(_)
   expect cover.radius == 40 and cover.pairs() == [(0, 2), (500, 1), (1000, 1), (1030, 2)]
 }
 
@@ -96,7 +131,7 @@ fn larger_of_two(a: Int, b: Int) -> Int {
 test "a flow that makes the radius creep up to the largest distance grows it 60 times" {
   var cover = Cover<Int>.new(61, larger_of_two), radii = List<Int>()
   for item in -1..200 {
-    if cover.add(item) is :grew { radii.push(cover.radius) }
+    if cover.add(item).outcome is :grew(_) { radii.push(cover.radius) }
   }
 
   expect radii == [1] + List.filled_by(59, at => 4 << at)
@@ -127,9 +162,9 @@ test "the witnesses are the landmarks and the item that there was no room for" {
   expect cover.lower_bound() == 4
 
   // They stay until the radius grows again.
-  expect cover.add(3) is :covered(_)
+  expect cover.add(3).outcome is :covered(_)
   expect cover.witnesses == Witnesses { items: [0, 100, 107, 200], gap: 7 }
-  expect cover.add(230) == :grew
+  expect cover.add(230).outcome is :grew(_)
   expect cover.witnesses == Witnesses { items: [0, 100, 200, 230], gap: 30 }
   expect cover.lower_bound() == 15
 }
@@ -200,7 +235,7 @@ test "whole units obey the triangle inequality where floats and plain rounding d
 test "an item that isn't a number is refused, even if it comes first" {
   var cover = Cover<F64>.new(3, in_thousandths)
   expect cover.add(0.0 / 0.0) fails :not_zero_to_itself(unmeasurable)
-  expect cover.add(1.5) == :kept
+  expect cover.add(1.5).outcome == :kept
   expect cover.add(0.0 / 0.0) fails :out_of_range(unmeasurable)
   expect cover.pairs() == [(1.5, 1)] and cover.seen == 1
 }

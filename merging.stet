@@ -81,27 +81,29 @@ fn grown_radius(radius: Int, gap: Int) -> Int {
 }
 
 // Goes from the oldest landmark to the newest. One that's within `reach` of an older survivor gives
-// its count to the nearest of those, and any other survives.
+// its count to the nearest of those, and any other survives. Returns the survivors and the merges.
 fn merged<Item: Owned + Copy>(
   crowd: [Landmark<Item>],
   reach: Int,
   distance: fn(Item, Item) -> Int,
-) -> List<Landmark<Item>> {
-  claim result.sum(landmark => landmark.count) == crowd.sum(landmark => landmark.count)
+) -> (List<Landmark<Item>>, List<Merge>) {
+  spec after = result.0
+
+  claim after.sum(landmark => landmark.count) == crowd.sum(landmark => landmark.count)
   claim if every landmark in crowd { landmark.count >= 1 } {
-    every landmark in result { landmark.count >= 1 }
+    every landmark in after { landmark.count >= 1 }
   }
 
-  claim every landmark in result { has_item(crowd, landmark.item) }
+  claim every landmark in after { has_item(crowd, landmark.item) }
   claim every landmark in crowd {
-    has_item(result, landmark.item) or covers(result, reach, landmark.item, distance)
+    has_item(after, landmark.item) or covers(after, reach, landmark.item, distance)
   }
 
-  claim any heirs: Positions { is_handed_over(crowd, result, heirs, reach, distance) }
+  claim any heirs: Positions { is_handed_over(crowd, after, heirs, reach, distance) }
 
-  claim are_farther_than(result, reach, distance)
-  claim result.size <= crowd.size
-  claim result.size < crowd.size or are_farther_than(crowd, reach, distance)
+  claim are_farther_than(after, reach, distance)
+  claim after.size <= crowd.size
+  claim after.size < crowd.size or are_farther_than(crowd, reach, distance)
 
   claim 2 * measure.calls.size <= crowd.size * (crowd.size - 1)
   claim before too_many_items() {
@@ -109,7 +111,7 @@ fn merged<Item: Owned + Copy>(
       or any landmark in crowd { landmark.count < 1 }
   }
 
-  var survivors = List<Landmark<Item>>()
+  var survivors = List<Landmark<Item>>(), merges = List<Merge>()
   spec var heirs = Positions { of: [] }
   for at, landmark in crowd {
     // Until the first merge, each landmark is compared with all the older ones, so the closest two
@@ -137,6 +139,12 @@ fn merged<Item: Owned + Copy>(
 
       spec heirs = Positions { of: heirs.of + [found.index] }
       add_to_count(edit survivors[found.index].count, landmark.count)
+      merges.push(Merge {
+        departing: landmark.number,
+        heir: survivors[found.index].number,
+        count: landmark.count,
+        distance: found.distance,
+      })
     } else {
       spec heirs = Positions { of: heirs.of + [survivors.size] }
       survivors.push(landmark)
@@ -145,5 +153,5 @@ fn merged<Item: Owned + Copy>(
 
   // The positions that were recorded along the way are the heirs that the claim says exist.
   prove is_handed_over(crowd, survivors, heirs, reach, distance)
-  survivors
+  (survivors, merges)
 }

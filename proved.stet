@@ -47,11 +47,11 @@ pub fn cover_flow(
     }
 
     spec before = so_far
-    outcome = so_far.add(item) catch _ { continue }
+    receipt = so_far.add(item) catch _ { continue }
     spec crowd = before.landmarks + [Landmark { item, number: so_far.seen, count: 1 }]
     proof if obeys_triangle_inequality_among(accepted + [item], so_far.distance) {
       prove obeys_triangle_inequality_among(accepted, so_far.distance)
-      if outcome is :covered(found) {
+      if receipt.outcome is :covered(found) {
         counting_keeps_tally(
           accepted, item, before.landmarks, so_far.landmarks, found.index, before.radius,
           so_far.distance,
@@ -60,7 +60,7 @@ pub fn cover_flow(
         keeping_keeps_tally(
           accepted, item, so_far.seen, before.landmarks, before.radius, so_far.distance,
         )
-        if outcome is :grew {
+        if receipt.outcome is :grew(_) {
           merging_keeps_tally(
             accepted + [item],
             crowd,

@@ -25,7 +25,7 @@ fn main() {
 
   // The last two are the closest, so the growth merges nothing until the end, which costs the most.
   for item in [0, 10, 20, 30, 40, 50, 60, 70, 80, 90, 90, 91] {
-    Log.line("{cover.add(item)}")
+    Log.line("{cover.add(item).number}")
   }
 }
 END

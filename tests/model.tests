@@ -1,6 +1,6 @@
 // Compares a cover with a slow model, which is written from README.md and NOTES.md. The model keeps
 // every item, in the group of the landmark that it's counted under.
-import landmarks { BadDistance, Cover, Landmark, Nearest, Outcome, Witnesses }
+import landmarks { BadDistance, Cover, Landmark, Merge, Nearest, Outcome, Receipt, Witnesses }
 import random
 
 const farthest = 1 << 60
@@ -58,8 +58,15 @@ fn nearest_group(groups: [Group], spot: Spot, metric: Metric) -> Nearest? {
   Nearest { index: try distances.find(distance), distance }
 }
 
-fn Model.add(edit self, spot: Spot) -> Outcome fails BadDistance {
-  member = Member { spot, number: @groups.sum(group => group.members.size) + 1 }
+fn Model.add(edit self, spot: Spot) -> Receipt fails BadDistance {
+  number = @groups.sum(group => group.members.size) + 1
+  outcome = @place(Member { spot, number })
+  home = @groups.first_where(group => group.members.any(member => member.number == number))
+  Receipt { number, landmark: (home else panic("every item is in a group")).number(), outcome }
+}
+
+fn Model.place(edit self, member: Member) -> Outcome fails BadDistance {
+  spot = member.spot
   if nearest_group(@groups, spot, @metric) is some(found) {
     if found.distance < 0 or found.distance > farthest { fail :out_of_range(found.distance) }
     if found.distance <= @radius {
@@ -73,11 +80,10 @@ fn Model.add(edit self, spot: Spot) -> Outcome fails BadDistance {
 
   @groups.push(Group { members: [member] })
   if @groups.size <= @limit { return :kept }
-  @grow()
-  :grew
+  :grew(@grow())
 }
 
-fn Model.grow(edit self) {
+fn Model.grow(edit self) -> List<Merge> {
   items = @groups.map(group => group.spot())
   var gaps = List<Int>()
   for index, a in items {
@@ -91,17 +97,24 @@ fn Model.grow(edit self) {
   @radius = if @radius == 0 { gap } else { 2 * @radius }
   while @radius < needed { @radius *= 2 }
 
-  var survivors = List<Group>()
+  var survivors = List<Group>(), merges = List<Merge>()
   for group in @groups {
     found = nearest_group(survivors, group.spot(), @metric)
     if found is some(heir) and (heir.distance <= gap or 2 * heir.distance <= @radius) {
       survivors[heir.index].members.extend(group.members)
+      merges.push(Merge {
+        departing: group.number(),
+        heir: survivors[heir.index].number(),
+        count: group.members.size,
+        distance: heir.distance,
+      })
     } else {
       survivors.push(group)
     }
   }
 
   @groups = survivors
+  merges
 }
 
 // The fewest centers that cover some places on a line, wherever they're put.
@@ -117,7 +130,7 @@ fn centers_needed(places: [Int], radius: Int) -> Int {
   needed
 }
 
-type Answer = accepted(Outcome) | refused(BadDistance)
+type Answer = accepted(Receipt) | refused(BadDistance)
 
 // Adds each spot to a cover and a model, and returns their answers, which have to be the same.
 fn checked_answers(limit: Int, spots: [Spot], metric: Metric) -> List<Answer> {
@@ -203,9 +216,9 @@ test "a cover agrees with the model around the largest distance" (
 test "a long flow agrees with the model, and has every kind of answer" {
   limit = each(1, 7, 150)
   answers = checked_answers(limit, spreading_flow(1, 900, 0, 60), each(Metric.all))
-  expect answers.count(answer => answer is :accepted(:grew)) >= 5
-  expect answers.any(answer => answer is :accepted(:kept))
-  expect answers.any(answer => answer is :accepted(:covered(_)))
+  expect answers.count(answer => answer is :accepted(Receipt { outcome: :grew(_), .. })) >= 5
+  expect answers.any(answer => answer is :accepted(Receipt { outcome: :kept, .. }))
+  expect answers.any(answer => answer is :accepted(Receipt { outcome: :covered(_), .. }))
   expect answers.any(answer => answer is :refused(:not_zero_to_itself(_)))
   expect answers.any(answer => answer is :refused(:out_of_range(distance)) and distance < 0)
   expect answers.any(answer => answer is :refused(:out_of_range(distance)) and distance > farthest)

@@ -1,5 +1,5 @@
 // Checks the rules in NOTES.md after every item, against a list of all the items so far.
-import landmarks { Cover }
+import landmarks { Cover, Receipt }
 
 type Spot { x: i8, y: i8 }
 type Limit = Int where 1 <= it <= 5
@@ -54,11 +54,40 @@ fn expect_forced(before: Cover<Spot>, after: Cover<Spot>, seen: [Spot], metric: 
   expect gaps.min() == witnesses.gap and 2 * witnesses.gap > before.radius
 }
 
+// What a user keeps: the numbers of the items that are filed under each landmark's number.
+type Files { under: Map<Int, List<Int>> = Map() }
+
+fn Files.follow(edit self, receipt: Receipt) {
+  @under.get_or_insert(receipt.landmark, []).push(receipt.number)
+  if receipt.outcome is :grew(merges) {
+    for merge in merges {
+      // A new item that's merged was filed straight under its heir.
+      moved = @under.swap_remove(merge.departing) else []
+      expect merge.count == if merge.departing == receipt.number { 1 } else { moved.size }
+      @under.get_or_insert(merge.heir, []).extend(moved)
+    }
+  }
+}
+
+fn expect_filed(cover: Cover<Spot>, files: Files, seen: [Spot]) {
+  expect files.under.size == cover.landmarks.size
+  for number, filed in files.under {
+    landmark = cover.landmark(number) else panic("some items are filed under no landmark")
+    expect landmark.item == seen[number - 1] and filed.has(number)
+    expect landmark.count == filed.size
+  }
+}
+
 fn checked_cover(limit: Limit, items: [Spot], metric: Metric) -> Cover<Spot> {
-  var cover = Cover<Spot>.new(limit, measure(_, _, metric))
+  var cover = Cover<Spot>.new(limit, measure(_, _, metric)), files = Files {}
   for index, item in items {
     before = copy cover
-    if cover.add(item) is :grew {
+    receipt = cover.add(item)
+    expect receipt.number == index + 1
+    files.follow(receipt)
+    expect_filed(cover, files, items)
+
+    if receipt.outcome is :grew(_) {
       expect_forced(before, cover, items[..=index], metric)
     } else {
       expect cover.radius == before.radius and cover.witnesses == before.witnesses

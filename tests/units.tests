@@ -14,7 +14,7 @@ test "places that are too far apart for a float to be exact are refused" {
   expect_triangle([along_line(0, middle), along_line(middle, far), along_line(0, far)])
 
   var cover = Cover<Int>.new(3, along_line)
-  expect cover.add(0) == :kept
+  expect cover.add(0).outcome == :kept
   expect cover.add(each(middle, far)) fails :out_of_range(unmeasurable)
 }
 
