@@ -19,11 +19,12 @@ pub data Landmark<Item: Owned + Copy> {
   item: Item,
   number: Int,  // Accepted items are numbered from 1.
   count: Int,   // How many items are counted under it, itself included.
+  reach: Int,   // None of those is farther from it than this.
 }
 
 // A landmark that stands only for itself.
 fn lone_landmark<Item: Owned + Copy>(item: Item, number: Int) -> Landmark<Item> {
-  Landmark { item, number, count: 1 }
+  Landmark { item, number, count: 1, reach: 0 }
 }
 
 // The position of an item's nearest landmark, and how far away that is.
@@ -72,6 +73,7 @@ pub type Cover<Item: Owned + Copy> {
   claim every landmark in @landmarks { 1 <= landmark.number <= @seen }
   claim are_oldest_first(@landmarks)
   claim 0 <= @radius < 4 * max_distance
+  claim every landmark in @landmarks { 0 <= landmark.reach <= @radius }
 
   // This is what makes the landmarks good witnesses, when the radius next has to grow.
   claim are_farther_than(@landmarks, @radius / 2, @distance)
@@ -189,10 +191,11 @@ pub fn Cover.add(edit self, item: Item) -> Receipt fails BadDistance {
 
   nearest = @nearest(item)
   if nearest is some(found) and found.distance <= @radius {
-    add_to_count(edit @landmarks[found.index].count, 1)
     add_to_count(edit @seen, 1)
-    landmark = @landmarks[found.index].number
-    return Receipt { number: @seen, landmark, outcome: :covered(found) }
+    edit home = @landmarks[found.index]
+    add_to_count(edit home.count, 1)
+    home.reach = max(home.reach, found.distance)
+    return Receipt { number: @seen, landmark: home.number, outcome: :covered(found) }
   }
 
   // Without this, a first item that can't be measured would be kept, and spoil every later call.

@@ -70,6 +70,17 @@ test "a refused item takes no number" {
   expect cover.add(7) == Receipt { number: 3, landmark: 3, outcome: :kept }
 }
 
+test "a reach rises with the items that are counted, and with merges" {
+  var cover = cover_of(2, []), reaches = List<List<Int>>()
+  for item in [0, 1, 10, 14, 12, 3, 30] {
+    _ = cover.add(item)
+    reaches.push(cover.landmarks.map(landmark => landmark.reach))
+  }
+
+  // The last merge is of 10, whose reach is 4, into 0.
+  expect reaches == [[0], [0, 0], [1, 0], [1, 4], [1, 4], [3, 4], [14, 0]]
+}
+
 test "the nearest landmark is found, and the oldest wins a tie" {
   cover = cover_of(3, [30, 10, 20])
   expect cover.nearest(12) == Nearest { index: 1, distance: 2 }

@@ -80,11 +80,11 @@ fn grown_radius(radius: Int, gap: Int) -> Int {
   grown
 }
 
-// Goes from the oldest landmark to the newest. One that's within `reach` of an older survivor gives
+// Goes from the oldest landmark to the newest. One that's within `span` of an older survivor gives
 // its count to the nearest of those, and any other survives. Returns the survivors and the merges.
 fn merged<Item: Owned + Copy>(
   crowd: [Landmark<Item>],
-  reach: Int,
+  span: Int,
   distance: fn(Item, Item) -> Int,
 ) -> (List<Landmark<Item>>, List<Merge>) {
   spec after = result.0
@@ -96,14 +96,14 @@ fn merged<Item: Owned + Copy>(
 
   claim every landmark in after { has_item(crowd, landmark.item) }
   claim every landmark in crowd {
-    has_item(after, landmark.item) or covers(after, reach, landmark.item, distance)
+    has_item(after, landmark.item) or covers(after, span, landmark.item, distance)
   }
 
-  claim any heirs: Positions { is_handed_over(crowd, after, heirs, reach, distance) }
+  claim any heirs: Positions { is_handed_over(crowd, after, heirs, span, distance) }
 
-  claim are_farther_than(after, reach, distance)
+  claim are_farther_than(after, span, distance)
   claim after.size <= crowd.size
-  claim after.size < crowd.size or are_farther_than(crowd, reach, distance)
+  claim after.size < crowd.size or are_farther_than(crowd, span, distance)
 
   claim 2 * measure.calls.size <= crowd.size * (crowd.size - 1)
   claim before too_many_items() {
@@ -122,14 +122,14 @@ fn merged<Item: Owned + Copy>(
     invariant every done, heir in heirs.of {
       0 <= heir < survivors.size
         and (identical(crowd[done].item, survivors[heir].item)
-          or distance(crowd[done].item, survivors[heir].item) <= reach)
+          or distance(crowd[done].item, survivors[heir].item) <= span)
     }
 
     invariant every index, survivor in survivors {
       survivor.count == inherited(crowd, heirs.of, index)
     }
 
-    if nearest_of(survivors, landmark.item, distance) is some(found) and found.distance <= reach {
+    if nearest_of(survivors, landmark.item, distance) is some(found) and found.distance <= span {
       // These save a long search for why the counts fit.
       prove survivors.sum(each => each.count) == crowd[..at].sum(each => each.count)
       prove if every each in crowd { each.count >= 1 } {
@@ -138,10 +138,12 @@ fn merged<Item: Owned + Copy>(
       }
 
       spec heirs = Positions { of: heirs.of + [found.index] }
-      add_to_count(edit survivors[found.index].count, landmark.count)
+      edit heir = survivors[found.index]
+      add_to_count(edit heir.count, landmark.count)
+      heir.reach = max(heir.reach, found.distance + landmark.reach)
       merges.push(Merge {
         departing: landmark.number,
-        heir: survivors[found.index].number,
+        heir: heir.number,
         count: landmark.count,
         distance: found.distance,
       })
@@ -152,6 +154,6 @@ fn merged<Item: Owned + Copy>(
   }
 
   // The positions that were recorded along the way are the heirs that the claim says exist.
-  prove is_handed_over(crowd, survivors, heirs, reach, distance)
+  prove is_handed_over(crowd, survivors, heirs, span, distance)
   (survivors, merges)
 }

@@ -48,7 +48,7 @@ pub fn cover_flow(
 
     spec before = so_far
     receipt = so_far.add(item) catch _ { continue }
-    spec crowd = before.landmarks + [Landmark { item, number: so_far.seen, count: 1 }]
+    spec crowd = before.landmarks + [Landmark { item, number: so_far.seen, count: 1, reach: 0 }]
     proof if obeys_triangle_inequality_among(accepted + [item], so_far.distance) {
       prove obeys_triangle_inequality_among(accepted, so_far.distance)
       if receipt.outcome is :covered(found) {

@@ -38,7 +38,7 @@ proof fn keeping_keeps_tally(
   radius: Int,
   distance: fn(Int, Int) -> Int,
 ) {
-  spec after = before + [Landmark { item, number, count: 1 }]
+  spec after = before + [Landmark { item, number, count: 1, reach: 0 }]
 
   require is_tallied(items, before, radius, distance), distance(item, item) <= radius
 

@@ -35,13 +35,13 @@ fn measure(a: Spot, b: Spot, metric: Metric) -> Int {
 data Member { spot: Spot, number: Int }
 
 // The first member of a group is its landmark.
-type Group { members: List<Member> }
+type Group { members: List<Member>, reach: Int = 0 }
 
 fn Group.spot(self) -> Spot { @members[0].spot }
 fn Group.number(self) -> Int { @members[0].number }
 
 fn Group.landmark(self) -> Landmark<Spot> {
-  Landmark { item: @spot(), number: @number(), count: @members.size }
+  Landmark { item: @spot(), number: @number(), count: @members.size, reach: @reach }
 }
 
 type Model {
@@ -71,6 +71,7 @@ fn Model.place(edit self, member: Member) -> Outcome fails BadDistance {
     if found.distance < 0 or found.distance > farthest { fail :out_of_range(found.distance) }
     if found.distance <= @radius {
       @groups[found.index].members.push(member)
+      if found.distance > @groups[found.index].reach { @groups[found.index].reach = found.distance }
       return :covered(found)
     }
   }
@@ -102,6 +103,8 @@ fn Model.grow(edit self) -> List<Merge> {
     found = nearest_group(survivors, group.spot(), @metric)
     if found is some(heir) and (heir.distance <= gap or 2 * heir.distance <= @radius) {
       survivors[heir.index].members.extend(group.members)
+      through = heir.distance + group.reach
+      if through > survivors[heir.index].reach { survivors[heir.index].reach = through }
       merges.push(Merge {
         departing: group.number(),
         heir: survivors[heir.index].number(),
@@ -147,9 +150,10 @@ fn checked_answers(limit: Int, spots: [Spot], metric: Metric) -> List<Answer> {
     expect cover.radius == model.radius and cover.witnesses == model.witnesses
     expect cover.seen == model.groups.sum(group => group.members.size)
 
-    // Every item is counted under a landmark that's within the radius of it.
+    // Every item is within its own landmark's reach, which is within the radius.
     for group in model.groups {
-      expect group.members.all(member => measure(member.spot, group.spot(), metric) <= cover.radius)
+      expect group.members.all(member => measure(member.spot, group.spot(), metric) <= group.reach)
+      expect group.reach <= cover.radius
     }
 
     answers.push(answer)

@@ -69,12 +69,14 @@ fn Files.follow(edit self, receipt: Receipt) {
   }
 }
 
-fn expect_filed(cover: Cover<Spot>, files: Files, seen: [Spot]) {
+fn expect_filed(cover: Cover<Spot>, files: Files, seen: [Spot], metric: Metric) {
   expect files.under.size == cover.landmarks.size
   for number, filed in files.under {
     landmark = cover.landmark(number) else panic("some items are filed under no landmark")
     expect landmark.item == seen[number - 1] and filed.has(number)
     expect landmark.count == filed.size
+    expect filed.all(each => measure(seen[each - 1], landmark.item, metric) <= landmark.reach)
+    expect landmark.reach <= cover.radius
   }
 }
 
@@ -85,7 +87,7 @@ fn checked_cover(limit: Limit, items: [Spot], metric: Metric) -> Cover<Spot> {
     receipt = cover.add(item)
     expect receipt.number == index + 1
     files.follow(receipt)
-    expect_filed(cover, files, items)
+    expect_filed(cover, files, items, metric)
 
     if receipt.outcome is :grew(_) {
       expect_forced(before, cover, items[..=index], metric)
