@@ -14,17 +14,29 @@ pub const max_distance = 1 << 60
 // The most landmarks that a cover may keep.
 pub type Limit = Int where it >= 1
 
+// An item that's counted under a landmark, with its number and its exact distance from that.
+pub data Example<Item: Owned + Copy> { item: Item, number: Int, distance: Int }
+
 // An item that was kept, and what it stands for.
 pub data Landmark<Item: Owned + Copy> {
   item: Item,
-  number: Int,  // Accepted items are numbered from 1.
-  count: Int,   // How many items are counted under it, itself included.
-  reach: Int,   // None of those is farther from it than this.
+  number: Int,              // Accepted items are numbered from 1.
+  count: Int,               // How many items are counted under it, itself included.
+  reach: Int,               // None of those is farther from it than this.
+  farthest: Example<Item>,  // The farthest of those that it knows of, which at first is itself.
 }
 
 // A landmark that stands only for itself.
 fn lone_landmark<Item: Owned + Copy>(item: Item, number: Int) -> Landmark<Item> {
-  Landmark { item, number, count: 1, reach: 0 }
+  Landmark { item, number, count: 1, reach: 0, farthest: Example { item, number, distance: 0 } }
+}
+
+// Makes an item the farthest example if it's farther, or is as far and has a lower number.
+fn Landmark.consider(edit self, item: Item, number: Int, distance: Int) {
+  if distance > @farthest.distance
+      or (distance == @farthest.distance and number < @farthest.number) {
+    @farthest = Example { item, number, distance }
+  }
 }
 
 // The position of an item's nearest landmark, and how far away that is.
@@ -134,9 +146,9 @@ pub fn Cover.add(edit self, item: Item) -> Receipt fails BadDistance {
   }
 
   // An item costs a distance for each landmark and one to itself, and a growth `limit` squared
-  // more.
+  // more, and one for each merge.
   claim measure.calls.size
-    <= @limit + 1 + if succeeds and result.outcome is :grew(_) { @limit * @limit } else { 0 }
+    <= @limit + 1 + if succeeds and result.outcome is :grew(_) { @limit * (@limit + 1) } else { 0 }
 
   // The package's one panic takes 2^63 items.
   claim before too_many_items() { old @seen == Int.max_value() }
@@ -195,6 +207,7 @@ pub fn Cover.add(edit self, item: Item) -> Receipt fails BadDistance {
     edit home = @landmarks[found.index]
     add_to_count(edit home.count, 1)
     home.reach = max(home.reach, found.distance)
+    home.consider(item, @seen, found.distance)
     return Receipt { number: @seen, landmark: home.number, outcome: :covered(found) }
   }
 

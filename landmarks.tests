@@ -81,6 +81,28 @@ test "a reach rises with the items that are counted, and with merges" {
   expect reaches == [[0], [0, 0], [1, 0], [1, 4], [1, 4], [3, 4], [14, 0]]
 }
 
+fn Cover.examples(self) -> List<(Item, Int, Int)> {
+  @landmarks.map(each => (each.farthest.item, each.farthest.number, each.farthest.distance))
+}
+
+test "a landmark is its own farthest example until an item is farther, and the first wins a tie" {
+  expect cover_of(1, [7, 7]).examples() == [(7, 1, 0)]
+  expect cover_of(1, [0, 5, -5]).examples() == [(5, 2, 5)]
+  expect cover_of(2, [0, 5, 100, 102, 96, 104]).examples() == [(5, 2, 5), (96, 5, 4)]
+}
+
+test "a departing landmark and its farthest example are measured to the heir" {
+  expect cover_of(2, [0, 1, 10, 14, 30]).examples() == [(14, 4, 14), (30, 5, 0)]
+  expect cover_of(2, [0, 1, 10, 6, 30]).examples() == [(10, 3, 10), (30, 5, 0)]
+}
+
+test "a farthest example's distance is exact, even past the largest that an item may be nearest" {
+  half = max_distance / 2
+  cover = cover_of(2, [0, half, max_distance, max_distance + half, -max_distance])
+  expect cover.examples() == [(max_distance + half, 4, max_distance + half)]
+  expect cover.landmarks[0].reach == max_distance + half
+}
+
 test "the nearest landmark is found, and the oldest wins a tie" {
   cover = cover_of(3, [30, 10, 20])
   expect cover.nearest(12) == Nearest { index: 1, distance: 2 }

@@ -1,7 +1,8 @@
 // How a cover searches its landmarks, and makes room when it has one too many.
 //
 // Distances are always measured from the newer item to the older one, so a merge repeats calls that
-// were checked when the newer one was added.
+// were checked when the newer one was added. That goes for a farthest example too, since its heir
+// was already a landmark then.
 
 part of landmarks
 
@@ -105,7 +106,7 @@ fn merged<Item: Owned + Copy>(
   claim after.size <= crowd.size
   claim after.size < crowd.size or are_farther_than(crowd, span, distance)
 
-  claim 2 * measure.calls.size <= crowd.size * (crowd.size - 1)
+  claim 2 * measure.calls.size <= crowd.size * (crowd.size - 1) + 2 * (crowd.size - after.size)
   claim before too_many_items() {
     crowd.sum(landmark => landmark.count) > Int.max_value()
       or any landmark in crowd { landmark.count < 1 }
@@ -117,7 +118,7 @@ fn merged<Item: Owned + Copy>(
     // Until the first merge, each landmark is compared with all the older ones, so the closest two
     // can't both survive.
     invariant survivors.size < at or identical(survivors, crowd[..at])
-    invariant 2 * measure.calls.size <= at * (at - 1)
+    invariant 2 * measure.calls.size <= at * (at - 1) + 2 * (at - survivors.size)
     invariant heirs.of.size == at
     invariant every done, heir in heirs.of {
       0 <= heir < survivors.size
@@ -141,6 +142,9 @@ fn merged<Item: Owned + Copy>(
       edit heir = survivors[found.index]
       add_to_count(edit heir.count, landmark.count)
       heir.reach = max(heir.reach, found.distance + landmark.reach)
+      heir.consider(landmark.item, landmark.number, found.distance)
+      example = landmark.farthest
+      heir.consider(example.item, example.number, measure(example.item, heir.item, distance))
       merges.push(Merge {
         departing: landmark.number,
         heir: heir.number,

@@ -1,6 +1,6 @@
 // The rules that are about several calls. This file is only here for its proofs.
 import ./landmarks {
-  Cover, Landmark, Limit, Positions, inherited, is_handed_over, max_distance, max_length,
+  Cover, Example, Landmark, Limit, Positions, inherited, is_handed_over, max_distance, max_length,
   whole_units,
 }
 
@@ -48,7 +48,15 @@ pub fn cover_flow(
 
     spec before = so_far
     receipt = so_far.add(item) catch _ { continue }
-    spec crowd = before.landmarks + [Landmark { item, number: so_far.seen, count: 1, reach: 0 }]
+    spec crowd = before.landmarks + [
+      Landmark {
+        item,
+        number: so_far.seen,
+        count: 1,
+        reach: 0,
+        farthest: Example { item, number: so_far.seen, distance: 0 },
+      },
+    ]
     proof if obeys_triangle_inequality_among(accepted + [item], so_far.distance) {
       prove obeys_triangle_inequality_among(accepted, so_far.distance)
       if receipt.outcome is :covered(found) {

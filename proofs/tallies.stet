@@ -38,7 +38,9 @@ proof fn keeping_keeps_tally(
   radius: Int,
   distance: fn(Int, Int) -> Int,
 ) {
-  spec after = before + [Landmark { item, number, count: 1, reach: 0 }]
+  spec after = before + [
+    Landmark { item, number, count: 1, reach: 0, farthest: Example { item, number, distance: 0 } },
+  ]
 
   require is_tallied(items, before, radius, distance), distance(item, item) <= radius
 

@@ -35,5 +35,6 @@ stet build src/main.stet --dev -o counting
 costs=$(awk '/measured/ { calls++; next } { printf "%d ", calls; calls = 0 }' log.txt)
 echo "distances for each item: $costs"
 
-# Ten items are kept and one is covered. The last costs limit + 1, and limit squared for its growth.
-test "$costs" = "1 2 3 4 5 6 7 8 9 10 10 111 "
+# Ten items are kept and one is covered. The last costs limit + 1, and for its growth limit squared
+# and one for the merge.
+test "$costs" = "1 2 3 4 5 6 7 8 9 10 10 112 "

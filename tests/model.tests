@@ -1,6 +1,8 @@
 // Compares a cover with a slow model, which is written from README.md and NOTES.md. The model keeps
 // every item, in the group of the landmark that it's counted under.
-import landmarks { BadDistance, Cover, Landmark, Merge, Nearest, Outcome, Receipt, Witnesses }
+import landmarks {
+  BadDistance, Cover, Example, Landmark, Merge, Nearest, Outcome, Receipt, Witnesses,
+}
 import random
 
 const farthest = 1 << 60
@@ -34,14 +36,27 @@ fn measure(a: Spot, b: Spot, metric: Metric) -> Int {
 
 data Member { spot: Spot, number: Int }
 
-// The first member of a group is its landmark.
-type Group { members: List<Member>, reach: Int = 0 }
+// The first member of a group is its landmark. `candidates` has every member that was ever in the
+// running for its farthest example.
+type Group { members: List<Member>, candidates: List<Member>, reach: Int = 0 }
 
 fn Group.spot(self) -> Spot { @members[0].spot }
 fn Group.number(self) -> Int { @members[0].number }
 
-fn Group.landmark(self) -> Landmark<Spot> {
-  Landmark { item: @spot(), number: @number(), count: @members.size, reach: @reach }
+fn Group.farthest(self, metric: Metric) -> Member {
+  @candidates.sorted_by(each => (-measure(each.spot, @spot(), metric), each.number))[0]
+}
+
+fn Group.landmark(self, metric: Metric) -> Landmark<Spot> {
+  Member { spot, number } = @farthest(metric)
+  farthest_example = Example { item: spot, number, distance: measure(spot, @spot(), metric) }
+  Landmark {
+    item: @spot(),
+    number: @number(),
+    count: @members.size,
+    reach: @reach,
+    farthest: farthest_example,
+  }
 }
 
 type Model {
@@ -71,6 +86,7 @@ fn Model.place(edit self, member: Member) -> Outcome fails BadDistance {
     if found.distance < 0 or found.distance > farthest { fail :out_of_range(found.distance) }
     if found.distance <= @radius {
       @groups[found.index].members.push(member)
+      @groups[found.index].candidates.push(member)
       if found.distance > @groups[found.index].reach { @groups[found.index].reach = found.distance }
       return :covered(found)
     }
@@ -79,7 +95,7 @@ fn Model.place(edit self, member: Member) -> Outcome fails BadDistance {
   to_itself = measure(spot, spot, @metric)
   if to_itself != 0 { fail :not_zero_to_itself(to_itself) }
 
-  @groups.push(Group { members: [member] })
+  @groups.push(Group { members: [member], candidates: [member] })
   if @groups.size <= @limit { return :kept }
   :grew(@grow())
 }
@@ -103,6 +119,7 @@ fn Model.grow(edit self) -> List<Merge> {
     found = nearest_group(survivors, group.spot(), @metric)
     if found is some(heir) and (heir.distance <= gap or 2 * heir.distance <= @radius) {
       survivors[heir.index].members.extend(group.members)
+      survivors[heir.index].candidates.extend([group.members[0], group.farthest(@metric)])
       through = heir.distance + group.reach
       if through > survivors[heir.index].reach { survivors[heir.index].reach = through }
       merges.push(Merge {
@@ -146,7 +163,7 @@ fn checked_answers(limit: Int, spots: [Spot], metric: Metric) -> List<Answer> {
     expect answer == expected
     if answer is :refused(_) { expect cover == before }
 
-    expect cover.landmarks == model.groups.map(group => group.landmark())
+    expect cover.landmarks == model.groups.map(group => group.landmark(metric))
     expect cover.radius == model.radius and cover.witnesses == model.witnesses
     expect cover.seen == model.groups.sum(group => group.members.size)
 
@@ -161,7 +178,7 @@ fn checked_answers(limit: Int, spots: [Spot], metric: Metric) -> List<Answer> {
 
   for number in 0..=cover.seen + 1 {
     group = model.groups.first_where(each => each.number() == number)
-    expect cover.landmark(number) == group.map(each => each.landmark())
+    expect cover.landmark(number) == group.map(each => each.landmark(metric))
   }
 
   expect cover.radius.ceil_div(8) <= cover.lower_bound()

@@ -77,6 +77,10 @@ fn expect_filed(cover: Cover<Spot>, files: Files, seen: [Spot], metric: Metric) 
     expect landmark.count == filed.size
     expect filed.all(each => measure(seen[each - 1], landmark.item, metric) <= landmark.reach)
     expect landmark.reach <= cover.radius
+
+    example = landmark.farthest
+    expect filed.has(example.number) and example.item == seen[example.number - 1]
+    expect example.distance == measure(example.item, landmark.item, metric)
   }
 }
 

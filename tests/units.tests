@@ -128,7 +128,12 @@ test "accepted items are covered even if some are too far apart to measure" (
     _ = cover.add(place) catch _ { continue }
     added.push(place)
     for item in added {
-      expect cover.landmarks.any(landmark => (item - landmark.item).abs() <= cover.radius)
+      expect cover.landmarks.any(landmark => (item - landmark.item).abs() <= landmark.reach)
+    }
+
+    for landmark in cover.landmarks {
+      expect 0 <= landmark.farthest.distance <= landmark.reach <= cover.radius
+      expect landmark.farthest.distance == along_line(landmark.farthest.item, landmark.item)
     }
   }
 }
