@@ -113,13 +113,11 @@ pub fn Cover.add(edit self, item: Item) -> Receipt fails BadDistance {
   claim if fails { identical(self, old self) } else { @seen == old @seen + 1 }
   claim @limit == old @limit and identical(@distance, old @distance)
 
-  // The new item is covered, and so is everything that was covered before.
+  // The new item is covered, and whatever was within a landmark's reach is still within one's.
   claim if succeeds { covers(@landmarks, @radius, item, @distance) }
   claim if obeys_triangle_inequality(@distance) {
     every other: Item {
-      if covers(old @landmarks, old @radius, other, @distance) {
-        covers(@landmarks, @radius, other, @distance)
-      }
+      if reaches(old @landmarks, other, @distance) { reaches(@landmarks, other, @distance) }
     }
   }
 
@@ -225,7 +223,8 @@ pub fn Cover.add(edit self, item: Item) -> Receipt fails BadDistance {
   crowd = @landmarks + [newcomer]
   neighbor = nearest else never
   gap = smallest_gap(@landmarks, neighbor.distance, @distance)
-  radius = grown_radius(@radius, gap)
+  largest_reach = crowd.map(landmark => landmark.reach).max() else never
+  radius = grown_radius(@radius, gap, largest_reach)
 
   // Merging within the gap makes room, and merging within half the radius keeps the survivors far
   // enough apart to justify the next growth. Merging any more would throw examples away.
@@ -320,6 +319,15 @@ pub spec fn covers<Item: Owned + Copy>(
   distance: fn(Item, Item) -> Int,
 ) -> Bool {
   any landmark in landmarks { distance(item, landmark.item) <= radius }
+}
+
+// Whether the item is within some landmark's own reach.
+pub spec fn reaches<Item: Owned + Copy>(
+  landmarks: [Landmark<Item>],
+  item: Item,
+  distance: fn(Item, Item) -> Int,
+) -> Bool {
+  any landmark in landmarks { distance(item, landmark.item) <= landmark.reach }
 }
 
 pub spec fn obeys_triangle_inequality<Item: Owned + Copy>(distance: fn(Item, Item) -> Int) -> Bool {

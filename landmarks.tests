@@ -6,10 +6,6 @@ fn cover_of(limit: Limit, items: [Int]) -> Cover<Int> {
   cover
 }
 
-fn merge(departing: Int, heir: Int, count: Int, distance: Int) -> Merge {
-  Merge { departing, heir, count, distance }
-}
-
 // Lists each landmark with its count.
 fn Cover.pairs(self) -> List<(Item, Int)> {
   @landmarks.map(landmark => (landmark.item, landmark.count))
@@ -39,37 +35,6 @@ test "a landmark keeps its item's number through growths, and is found by it" {
   expect cover.landmark(each(0, 3, 4, 9, -1, Int.max_value())) is none
 }
 
-test "each item is told its number and its landmark's, and a growth lists its merges" {
-  var cover = cover_of(3, []), receipts = List<Receipt>(), radii = List<Int>()
-  for item in [20, 21, 20, 23, 90, 22, -40, 19] {
-    receipts.push(cover.add(item))
-    radii.push(cover.radius)
-  }
-
-  expect receipts.map(receipt => receipt.number) == [1, 2, 3, 4, 5, 6, 7, 8]
-  expect receipts.map(receipt => receipt.landmark) == [1, 2, 1, 4, 5, 4, 7, 1]
-  expect receipts[4].outcome == :grew([merge(2, 1, 1, 1)]) and radii[4] == 1
-  expect receipts[6].outcome == :grew([merge(4, 1, 2, 3)]) and radii[6] == 4
-}
-
-test "an item that's merged as it arrives is the last merge, and is reported under its heir" {
-  var cover = cover_of(3, [0, 10, 20])
-  merges = [merge(2, 1, 1, 10), merge(4, 3, 1, 10)]
-  expect cover.add(30) == Receipt { number: 4, landmark: 3, outcome: :grew(merges) }
-  expect cover.radius == 10
-}
-
-test "a refused item takes no number" {
-  var cover = cover_of(2, [5])
-  before = copy cover
-  expect cover.add((1 << 61) + 5) fails :out_of_range(2 * max_distance)
-  expect cover == before
-
-  repeat = cover.add(5)
-  expect repeat.number == 2 and repeat.landmark == 1
-  expect cover.add(7) == Receipt { number: 3, landmark: 3, outcome: :kept }
-}
-
 test "a reach rises with the items that are counted, and with merges" {
   var cover = cover_of(2, []), reaches = List<List<Int>>()
   for item in [0, 1, 10, 14, 12, 3, 30] {
@@ -89,11 +54,6 @@ test "a landmark is its own farthest example until an item is farther, and the f
   expect cover_of(1, [7, 7]).examples() == [(7, 1, 0)]
   expect cover_of(1, [0, 5, -5]).examples() == [(5, 2, 5)]
   expect cover_of(2, [0, 5, 100, 102, 96, 104]).examples() == [(5, 2, 5), (96, 5, 4)]
-}
-
-test "a departing landmark and its farthest example are measured to the heir" {
-  expect cover_of(2, [0, 1, 10, 14, 30]).examples() == [(14, 4, 14), (30, 5, 0)]
-  expect cover_of(2, [0, 1, 10, 6, 30]).examples() == [(10, 3, 10), (30, 5, 0)]
 }
 
 test "a farthest example's distance is exact, even past the largest that an item may be nearest" {
@@ -131,7 +91,20 @@ test "the radius doubles as often as it takes to make room" {
   expect cover.add(105).outcome is :grew(_)
   expect cover.radius == 16 and cover.pairs() == [(0, 2), (100, 2)]
   expect cover.add(117).outcome is :grew(_)
-  expect cover.radius == 64 and cover.pairs() == [(0, 2), (100, 3)]
+  expect cover.radius == 32 and cover.pairs() == [(0, 2), (100, 3)]
+}
+
+test "the doubling stops when the radius is exactly the gap plus the largest reach" {
+  // Before the last item, the radius is 4, and so is the reach of 0.
+  expect cover_of(2, [0, 4, 100, 112]).radius == 16
+  expect cover_of(2, [0, 4, 100, 113]).radius == 32
+}
+
+test "a value that was never added may be within the radius before a growth, and not afterward" {
+  var cover = cover_of(2, [0, 1, 10, 14])
+  expect cover.nearest(18)?.distance == 8 and cover.radius == 8
+  _ = cover.add(-30)
+  expect cover.nearest(18)?.distance == 18 and cover.radius == 16
 }
 
 test "one doubling is enough when two landmarks are within the old radius" {

@@ -66,18 +66,19 @@ fn smallest_gap<Item: Owned + Copy>(
 }
 
 // Doubles the radius until two landmarks that are `gap` apart can be merged. A merge moves the
-// landmark of an item that may already be a whole radius away, so the radius has to grow by `gap`.
+// landmark of an item that may already be `reach` away, so the radius has to be at least their sum.
 // A radius of 0 can't be doubled, and becomes the gap.
-fn grown_radius(radius: Int, gap: Int) -> Int {
-  require radius < max_distance, gap <= max_distance
+fn grown_radius(radius: Int, gap: Int, reach: Int) -> Int {
+  require radius < max_distance, gap <= max_distance, reach <= radius
 
-  claim if 0 <= radius < 2 * gap { radius + gap <= result < 4 * gap and result >= 2 * radius }
+  claim if 0 <= radius < 2 * gap { gap + reach <= result < 4 * gap and result >= 2 * radius }
   claim if radius <= 0 { result == gap } else { is_doubled_from(result, radius) }
+  claim radius <= 0 or result == 2 * radius or result / 2 < gap + reach
   claim terminates
 
   if radius <= 0 { return gap }
-  var grown = radius
-  while grown - radius < gap { grown *= 2 }
+  var grown = 2 * radius
+  while grown < gap + reach { grown *= 2 }
   grown
 }
 

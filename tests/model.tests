@@ -110,9 +110,13 @@ fn Model.grow(edit self) -> List<Merge> {
   gap = gaps.min() else panic("there are at least two witnesses")
   @witnesses = Witnesses { items, gap }
 
-  needed = @radius + gap
-  @radius = if @radius == 0 { gap } else { 2 * @radius }
-  while @radius < needed { @radius *= 2 }
+  needed = gap + (@groups.map(group => group.reach).max() else panic("there are groups"))
+  if @radius == 0 {
+    @radius = gap
+  } else {
+    @radius *= 2
+    while @radius < needed { @radius *= 2 }
+  }
 
   var survivors = List<Group>(), merges = List<Merge>()
   for group in @groups {
