@@ -1,7 +1,7 @@
 // Reads messages from standard input, one on each line, and prints at most eight that represent
 // them all. Two messages are as far apart as the number of words that have to be changed.
 import io
-import landmarks { Cover }
+import landmarks { Cover, Landmark }
 import printf
 
 // The fewest words that have to be added, removed or replaced to turn one message into the other.
@@ -41,12 +41,22 @@ fn changes_within(source: [Str], target: [Str], drift: Int) -> Int {
   costs[target.size]
 }
 
-fn report(cover: Cover<Text>) -> List<Text> {
-  var lines = cover.landmarks.map(landmark => {
-    "{landmark.count.with_commas().pad_start(9)}  {printf.replace_control_chars(landmark.item)}"
-  })
+fn in_words(distance: Int) -> Text { distance.with_noun("word", "words") }
 
-  lines.push("Every message is within {cover.radius.with_noun("word", "words")} of one of those.")
+fn describe(landmark: Landmark<Text>) -> List<Text> {
+  count = landmark.count.with_commas().pad_start(9)
+  var detail = "           reach {in_words(landmark.reach)}"
+  if landmark.reach != 0 {
+    example = printf.replace_control_chars(landmark.farthest.item)
+    detail.add(", farthest example {in_words(landmark.farthest.distance)} away: {example}")
+  }
+
+  ["{count}  {printf.replace_control_chars(landmark.item)}", detail]
+}
+
+fn report(cover: Cover<Text>) -> List<Text> {
+  var lines = cover.landmarks.flat_map(describe)
+  lines.push("Every message is within {in_words(cover.radius)} of one of those.")
   lines.push("No {cover.limit} messages could do better than {cover.lower_bound()}.")
   lines
 }

@@ -58,8 +58,22 @@ test "one odd message stands out from many similar ones" {
 
   expect report(cover) == [
     "    1,000  user 0 signed in",
+    "           reach 1 word, farthest example 1 word away: user 1 signed in",
     "        1  the disk is full",
+    "           reach 0 words",
     "Every message is within 1 word of one of those.",
     "No 8 messages could do better than 1.",
+  ]
+}
+
+test "a farthest example has its own distance, and can't send control characters to the terminal" {
+  var cover = Cover<Text>.new(2, words_changed)
+  for line in ["a b c d", "a b c", "a x y \u{1b}[2J", "a x y d", "1 2 3 4 5 6 7 8 9"] {
+    _ = cover.add(line)
+  }
+
+  expect describe(cover.landmarks[0]) == [
+    "        4  a b c d",
+    "           reach 4 words, farthest example 3 words away: a x y \u{fffd}[2J",
   ]
 }

@@ -1,6 +1,6 @@
 // Summarizes a million locations with at most ten of them. The locations are made up, and most are
 // around a few cities, but a rare one from anywhere else is still represented.
-import landmarks { Cover, whole_units }
+import landmarks { Cover, Landmark, whole_units }
 import random
 
 data Place { name: Text, latitude: F64, longitude: F64 }
@@ -50,15 +50,26 @@ fn summarize(count: Int) -> Cover<Place> {
   cover
 }
 
-fn main() {
-  cover = summarize(1_000_000)
-  for landmark in cover.landmarks {
-    place = landmark.item
-    count = landmark.count.with_commas().pad_start(9)
-    Console.print(
-      "{count}  {place.name} ({place.latitude.to_fixed(2)}, {place.longitude.to_fixed(2)})"
+fn Place.label(self) -> Text {
+  "{@name} ({@latitude.to_fixed(2)}, {@longitude.to_fixed(2)})"
+}
+
+// Distances are rounded up, so that a reach is never understated.
+fn describe(landmark: Landmark<Place>) -> List<Text> {
+  var detail = "           reach {landmark.reach.ceil_div(1000)} km"
+  if landmark.reach != 0 {
+    example = landmark.farthest
+    detail.add(
+      ", farthest example {example.distance.ceil_div(1000)} km away: {example.item.label()}"
     )
   }
+
+  ["{landmark.count.with_commas().pad_start(9)}  {landmark.item.label()}", detail]
+}
+
+fn main() {
+  cover = summarize(1_000_000)
+  for line in cover.landmarks.flat_map(describe) { Console.print(line) }
 
   Console.print(
     "All {cover.seen.with_commas()} places are within {cover.radius.ceil_div(1000)} km of one of those."

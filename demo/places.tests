@@ -14,6 +14,17 @@ test "every place is covered, and the rare one is a landmark" {
   expect cover.landmarks.any(landmark => landmark.item.name == "Svalbard" and landmark.count == 1)
 }
 
+test "a landmark shows its reach, and its farthest example unless the reach is 0" {
+  var cover = Cover<Place>.new(2, meters_between)
+  for place in [cities[0], cities[1], cities[2]] { _ = cover.add(place) }
+  expect cover.landmarks.flat_map(describe) == [
+    "        2  Lagos (6.50, 3.40)",
+    "           reach 5971 km, farthest example 5971 km away: Oslo (59.90, 10.80)",
+    "        1  Lima (-12.00, -77.00)",
+    "           reach 0 km",
+  ]
+}
+
 // Places along a meridian leave the inequality no slack, and the formula is at its roughest from
 // one pole to the other.
 test "distances obey the triangle inequality from pole to pole" (seed: u64) {
