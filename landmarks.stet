@@ -5,7 +5,7 @@ pub module
 // The guards are proved without the long claims, so that an importer's release needn't prove those.
 must only panic explicitly
 
-part merging
+part merging, proofs/handover
 
 // The farthest that an item may be from its nearest landmark. The radius stays under 4 times this,
 // so it fits in an Int.
@@ -86,6 +86,7 @@ pub type Cover<Item: Owned + Copy> {
   claim are_oldest_first(@landmarks)
   claim 0 <= @radius < 4 * max_distance
   claim every landmark in @landmarks { 0 <= landmark.reach <= @radius }
+  claim every landmark in @landmarks { has_exact_example(landmark, @distance) }
 
   // This is what makes the landmarks good witnesses, when the radius next has to grow.
   claim are_farther_than(@landmarks, @radius / 2, @distance)
@@ -109,8 +110,11 @@ pub fn Cover.new(limit: Limit, take distance: fn(Item, Item) -> Int) -> Cover<It
 // If that makes one landmark too many, it grows the radius and merges the closest ones.
 pub fn Cover.add(edit self, item: Item) -> Receipt fails BadDistance {
   spec was_covered = covers(old @landmarks, old @radius, item, old @distance)
+  spec itself = Example { item, number: result.number, distance: 0 }
+  spec with_item = old @landmarks
+    + [Landmark { item, number: result.number, count: 1, reach: 0, farthest: itself }]
 
-  claim if fails { identical(self, old self) } else { @seen == old @seen + 1 }
+  claim if fails { identical(self, old self) } else { result.number == @seen == old @seen + 1 }
   claim @limit == old @limit and identical(@distance, old @distance)
 
   // The new item is covered, and whatever was within a landmark's reach is still within one's.
@@ -155,15 +159,21 @@ pub fn Cover.add(edit self, item: Item) -> Receipt fails BadDistance {
   claim if succeeds and result.outcome is :covered(found) {
     is_nearest(found, old @landmarks, item, @distance)
       and @landmarks.size == old @landmarks.size
+      and result.landmark == @landmarks[found.index].number
+      and has_counted(
+        (old @landmarks)[found.index],
+        @landmarks[found.index],
+        item,
+        @seen,
+        found.distance,
+      )
       and every index, before in old @landmarks {
-        identical(@landmarks[index].item, before.item)
-          and @landmarks[index].number == before.number
-          and @landmarks[index].count == before.count + if index == found.index { 1 } else { 0 }
+        index == found.index or identical(@landmarks[index], before)
       }
   }
 
   claim if succeeds and result.outcome is :kept {
-    identical(@landmarks, old @landmarks + [lone_landmark(item, @seen)])
+    identical(@landmarks, with_item) and result.landmark == result.number
   }
 
   claim if succeeds and result.outcome is :grew(_) {
@@ -186,17 +196,20 @@ pub fn Cover.add(edit self, item: Item) -> Receipt fails BadDistance {
       }
   }
 
-  // A growth hands each count whole to one landmark, which is no farther away than the radius grew.
-  claim if succeeds and result.outcome is :grew(_) {
-    any heirs: Positions {
-      is_handed_over(
-        old @landmarks + [lone_landmark(item, @seen)],
-        @landmarks,
-        heirs,
-        @radius - old @radius,
-        @distance,
-      )
-    }
+  // It doubles once, and again only while it's less than the gap plus the largest reach.
+  claim if succeeds and result.outcome is :grew(_) and @witnesses is some(witnesses) {
+    every landmark in old @landmarks { witnesses.gap + landmark.reach <= @radius }
+      and (old @radius == 0
+        or @radius == 2 * old @radius
+        or any landmark in old @landmarks { @radius / 2 < witnesses.gap + landmark.reach })
+  }
+
+  // A growth's merges say where everything went, the new item included.
+  claim if succeeds and result.outcome is :grew(merges) {
+    is_handed_over(with_item, @landmarks, merges, @distance)
+      and are_in_order(merges)
+      and every merge in merges { is_described(merge, with_item, @distance) }
+      and result.landmark == home_after(result.number, merges)
   }
 
   nearest = @nearest(item)
@@ -237,9 +250,11 @@ pub fn Cover.add(edit self, item: Item) -> Receipt fails BadDistance {
   Receipt { number: @seen, landmark, outcome: :grew(merges) }
 }
 
-fn add_to_count(edit count: Int, more: Int) {
-  count = count.checked_add(more) else too_many_items()
-}
+fn add_to_count(edit count: Int, more: Int) { count = checked_sum(count, more) }
+
+// `add` claims that only a count can overflow. A plain `+` on a reach would leave that for each
+// importer's release to prove again, along with the long claims.
+fn checked_sum(a: Int, b: Int) -> Int { a.checked_add(b) else too_many_items() }
 
 fn too_many_items() -> never { panic("a cover can't count 2^63 items") }
 
@@ -373,39 +388,140 @@ pub spec fn is_doubled_from(radius: Int, start: Int) -> Bool {
   radius == start or (radius > 0 and radius % 2 == 0 and is_doubled_from(radius / 2, start))
 }
 
-// A position among the landmarks, for each entry of some other list.
-pub spec data Positions { of: List<Int> }
+pub spec fn has_exact_example<Item: Owned + Copy>(
+  landmark: Landmark<Item>,
+  distance: fn(Item, Item) -> Int,
+) -> Bool {
+  landmark.farthest.distance == distance(landmark.farthest.item, landmark.item)
+}
 
-// Whether each landmark in `before` has an heir in `after`, which is itself or is within `reach`,
-// and each count in `after` is the total of those that it's heir to.
+// Whether the landmark's farthest example is this item, with this number.
+pub spec fn shows<Item: Owned + Copy>(landmark: Landmark<Item>, item: Item, number: Int) -> Bool {
+  identical(landmark.farthest.item, item) and landmark.farthest.number == number
+}
+
+// Whether `after` is `before` with one more item counted under it, which is `apart` from it.
+pub spec fn has_counted<Item: Owned + Copy>(
+  before: Landmark<Item>,
+  after: Landmark<Item>,
+  item: Item,
+  number: Int,
+  apart: Int,
+) -> Bool {
+  identical(after.item, before.item)
+    and after.number == before.number
+    and after.count == before.count + 1
+    and after.reach == max(before.reach, apart)
+    and after.farthest.distance == max(before.farthest.distance, apart)
+    and (shows(after, item, number) or identical(after.farthest, before.farthest))
+}
+
+// Where a file that's under this landmark's number ends up, if it's moved as each merge says.
+pub spec fn home_after(number: Int, merges: [Merge]) -> Int {
+  claim result == number or any merge in merges { merge.departing == number }
+
+  last = merges.last() else return number
+  home = home_after(number, merges[..merges.size - 1])
+  if home == last.departing { last.heir } else { home }
+}
+
+// Whether the merges account for the change from `before` to `after`.
 pub spec fn is_handed_over<Item: Owned + Copy>(
   before: [Landmark<Item>],
   after: [Landmark<Item>],
-  heirs: Positions,
-  reach: Int,
+  merges: [Merge],
   distance: fn(Item, Item) -> Int,
 ) -> Bool {
-  heirs.of.size == before.size
-    and every at, heir in heirs.of {
-      0 <= heir < after.size
-        and (identical(before[at].item, after[heir].item)
-          or distance(before[at].item, after[heir].item) <= reach)
-    }
-    and every index, landmark in after { landmark.count == inherited(before, heirs.of, index) }
+  every landmark in before { has_home(landmark, after, merges, distance) }
+    and every survivor in after { has_stayed(survivor, before, merges) }
+    and every survivor in after { has_inherited_example(survivor, before, merges) }
+    and every survivor in after { survivor.count == inherited(before, merges, survivor.number) }
 }
 
-// The total count of the landmarks whose heir is at `index`.
+// Whether the landmark's files end up under a survivor whose reach takes in all of its own.
+pub spec fn has_home<Item: Owned + Copy>(
+  landmark: Landmark<Item>,
+  survivors: [Landmark<Item>],
+  merges: [Merge],
+  distance: fn(Item, Item) -> Int,
+) -> Bool {
+  any home in survivors {
+    home.number == home_after(landmark.number, merges) and takes_in(home, landmark, distance)
+  }
+}
+
+pub spec fn takes_in<Item: Owned + Copy>(
+  home: Landmark<Item>,
+  landmark: Landmark<Item>,
+  distance: fn(Item, Item) -> Int,
+) -> Bool {
+  (identical(home.item, landmark.item) and landmark.reach <= home.reach)
+    or distance(landmark.item, home.item) + landmark.reach <= home.reach
+}
+
+// Whether the survivor was a landmark before, with the same number, and keeps its files.
+pub spec fn has_stayed<Item: Owned + Copy>(
+  survivor: Landmark<Item>,
+  before: [Landmark<Item>],
+  merges: [Merge],
+) -> Bool {
+  home_after(survivor.number, merges) == survivor.number and any landmark in before {
+    landmark.number == survivor.number and identical(landmark.item, survivor.item)
+  }
+}
+
+// Whether its farthest example is a landmark whose files it has, or is that one's farthest example.
+pub spec fn has_inherited_example<Item: Owned + Copy>(
+  survivor: Landmark<Item>,
+  before: [Landmark<Item>],
+  merges: [Merge],
+) -> Bool {
+  any landmark in before {
+    home_after(landmark.number, merges) == survivor.number and shows_either(survivor, landmark)
+  }
+}
+
+pub spec fn shows_either<Item: Owned + Copy>(
+  heir: Landmark<Item>,
+  landmark: Landmark<Item>,
+) -> Bool {
+  shows(heir, landmark.item, landmark.number)
+    or shows(heir, landmark.farthest.item, landmark.farthest.number)
+}
+
+// The total count of the landmarks whose files end up under this number.
 pub spec fn inherited<Item: Owned + Copy>(
   before: [Landmark<Item>],
-  heirs: [Int],
-  index: Int,
+  merges: [Merge],
+  number: Int,
 ) -> Int {
-  claim heirs.has(index) or result == 0
+  before.sum(landmark => if home_after(landmark.number, merges) == number {
+    landmark.count
+  } else {
+    0
+  })
+}
 
-  heir = heirs.last() else return 0
-  last = heirs.size - 1
-  inherited(before, heirs[..last], index)
-    + if heir == index and last < before.size { before[last].count } else { 0 }
+// Whether the oldest landmark departs first, and none departs twice.
+pub spec fn are_in_order(merges: [Merge]) -> Bool {
+  every later in 0..merges.size {
+    every earlier in 0..later { merges[earlier].departing < merges[later].departing }
+  }
+}
+
+// Whether the merge names two of the landmarks, with the right count and distance.
+pub spec fn is_described<Item: Owned + Copy>(
+  merge: Merge,
+  landmarks: [Landmark<Item>],
+  distance: fn(Item, Item) -> Int,
+) -> Bool {
+  any departing in landmarks {
+    departing.number == merge.departing
+      and departing.count == merge.count
+      and any heir in landmarks {
+        heir.number == merge.heir and merge.distance == distance(departing.item, heir.item)
+      }
+  }
 }
 
 // Whether the landmarks' numbers rise, so that no two are the same.

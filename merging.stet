@@ -69,21 +69,37 @@ fn smallest_gap<Item: Owned + Copy>(
 // landmark of an item that may already be `reach` away, so the radius has to be at least their sum.
 // A radius of 0 can't be doubled, and becomes the gap.
 fn grown_radius(radius: Int, gap: Int, reach: Int) -> Int {
-  require radius < max_distance, gap <= max_distance, reach <= radius
+  require radius < max_distance, gap <= max_distance
+  proved require 0 <= reach <= radius, gap >= 0
 
   claim if 0 <= radius < 2 * gap { gap + reach <= result < 4 * gap and result >= 2 * radius }
   claim if radius <= 0 { result == gap } else { is_doubled_from(result, radius) }
   claim radius <= 0 or result == 2 * radius or result / 2 < gap + reach
+  claim too_many_items never called
   claim terminates
 
   if radius <= 0 { return gap }
   var grown = 2 * radius
-  while grown < gap + reach { grown *= 2 }
+  while grown < checked_sum(gap, reach) { grown = checked_sum(grown, grown) }
   grown
 }
 
-// Goes from the oldest landmark to the newest. One that's within `span` of an older survivor gives
-// its count to the nearest of those, and any other survives. Returns the survivors and the merges.
+// Takes over all that a departing landmark stands for. The two are `apart` from each other.
+fn Landmark.absorb(
+  edit self,
+  departing: Landmark<Item>,
+  apart: Int,
+  distance: fn(Item, Item) -> Int,
+) {
+  add_to_count(edit @count, departing.count)
+  @reach = max(@reach, checked_sum(apart, departing.reach))
+  @consider(departing.item, departing.number, apart)
+  example = departing.farthest
+  @consider(example.item, example.number, measure(example.item, @item, distance))
+}
+
+// Goes from the oldest landmark to the newest. One that's within `span` of an older survivor is
+// absorbed by the nearest of those, and any other survives. Returns the survivors and the merges.
 fn merged<Item: Owned + Copy>(
   crowd: [Landmark<Item>],
   span: Int,
@@ -91,17 +107,27 @@ fn merged<Item: Owned + Copy>(
 ) -> (List<Landmark<Item>>, List<Merge>) {
   spec after = result.0
 
+  proved require are_oldest_first(crowd)
+  proved require 0 <= span <= 2 * max_distance
+  proved require every landmark in crowd { 0 <= landmark.reach <= max_distance }
+
   claim after.sum(landmark => landmark.count) == crowd.sum(landmark => landmark.count)
   claim if every landmark in crowd { landmark.count >= 1 } {
     every landmark in after { landmark.count >= 1 }
   }
 
-  claim every landmark in after { has_item(crowd, landmark.item) }
-  claim every landmark in crowd {
-    has_item(after, landmark.item) or covers(after, span, landmark.item, distance)
+  claim are_oldest_first(after)
+  claim every survivor in after {
+    0 <= survivor.reach and any landmark in crowd { survivor.reach <= span + landmark.reach }
   }
 
-  claim any heirs: Positions { is_handed_over(crowd, after, heirs, span, distance) }
+  claim if every landmark in crowd { has_exact_example(landmark, distance) } {
+    every survivor in after { has_exact_example(survivor, distance) }
+  }
+
+  claim is_handed_over(crowd, after, result.1, distance)
+  claim are_in_order(result.1)
+  claim every merge in result.1 { is_described(merge, crowd, distance) }
 
   claim are_farther_than(after, span, distance)
   claim after.size <= crowd.size
@@ -114,23 +140,16 @@ fn merged<Item: Owned + Copy>(
   }
 
   var survivors = List<Landmark<Item>>(), merges = List<Merge>()
-  spec var heirs = Positions { of: [] }
   for at, landmark in crowd {
     // Until the first merge, each landmark is compared with all the older ones, so the closest two
     // can't both survive.
     invariant survivors.size < at or identical(survivors, crowd[..at])
     invariant 2 * measure.calls.size <= at * (at - 1) + 2 * (at - survivors.size)
-    invariant heirs.of.size == at
-    invariant every done, heir in heirs.of {
-      0 <= heir < survivors.size
-        and (identical(crowd[done].item, survivors[heir].item)
-          or distance(crowd[done].item, survivors[heir].item) <= span)
-    }
+    invariant is_handed_over(crowd[..at], survivors, merges, distance)
+    invariant every merge in merges { is_described(merge, crowd[..at], distance) }
 
-    invariant every index, survivor in survivors {
-      survivor.count == inherited(crowd, heirs.of, index)
-    }
-
+    spec before = survivors
+    spec earlier = merges
     if nearest_of(survivors, landmark.item, distance) is some(found) and found.distance <= span {
       // These save a long search for why the counts fit.
       prove survivors.sum(each => each.count) == crowd[..at].sum(each => each.count)
@@ -139,26 +158,30 @@ fn merged<Item: Owned + Copy>(
           and crowd[..at].sum(each => each.count) + landmark.count <= crowd.sum(each => each.count)
       }
 
-      spec heirs = Positions { of: heirs.of + [found.index] }
       edit heir = survivors[found.index]
-      add_to_count(edit heir.count, landmark.count)
-      heir.reach = max(heir.reach, found.distance + landmark.reach)
-      heir.consider(landmark.item, landmark.number, found.distance)
-      example = landmark.farthest
-      heir.consider(example.item, example.number, measure(example.item, heir.item, distance))
+      heir.absorb(landmark, found.distance, distance)
       merges.push(Merge {
         departing: landmark.number,
         heir: heir.number,
         count: landmark.count,
         distance: found.distance,
       })
+
+      proof departing_keeps_handover(
+        crowd[..at],
+        landmark,
+        before,
+        survivors,
+        found.index,
+        earlier,
+        merges[earlier.size],
+        distance,
+      )
     } else {
-      spec heirs = Positions { of: heirs.of + [survivors.size] }
       survivors.push(landmark)
+      proof surviving_keeps_handover(crowd[..at], landmark, before, merges, distance)
     }
   }
 
-  // The positions that were recorded along the way are the heirs that the claim says exist.
-  prove is_handed_over(crowd, survivors, heirs, span, distance)
   (survivors, merges)
 }

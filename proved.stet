@@ -1,20 +1,23 @@
 // The rules that are about several calls. This file is only here for its proofs.
 import ./landmarks {
-  Cover, Example, Landmark, Limit, Positions, inherited, is_handed_over, max_distance, max_length,
-  whole_units,
+  Cover, Example, Landmark, Limit, Merge, are_oldest_first, has_counted, home_after, inherited,
+  is_handed_over, max_distance, max_length, whole_units,
 }
 
 part proofs/rounding, proofs/tallies
 
-// Adds every item to a new cover, and returns it with the items that weren't refused. The items are
-// Ints, which can stand for any others, since nothing is known about the distance function.
+// Adds every item to a new cover, files each under the landmark that it's told, and moves the files
+// as the merges say. Returns the cover, the items that weren't refused, and the number that each of
+// those ends up filed under. The items are Ints, which can stand for any others, since nothing is
+// known about the distance function.
 pub fn cover_flow(
   limit: Limit,
   flow: [Int],
   take distance: fn(Int, Int) -> Int,
-) -> (Cover<Int>, List<Int>) {
+) -> (Cover<Int>, List<Int>, List<Int>) {
   spec cover = result.0
   spec added = result.1
+  spec homes = result.2
   spec is_in_range = every a: Int {
     (old distance)(a, a) == 0 and every b: Int { 0 <= (old distance)(a, b) <= max_distance }
   }
@@ -28,10 +31,11 @@ pub fn cover_flow(
     }
   }
 
-  // Each item is counted under one landmark, which is within the radius of it.
   claim if obeys_triangle_inequality_among(added, old distance) {
-    is_tallied(added, cover.landmarks, cover.radius, old distance)
+    is_within_reach(added, homes, cover.landmarks, old distance)
   }
+
+  claim is_filed(added, homes, cover.landmarks)
 
   claim cover.landmarks.size <= limit
   claim every landmark in cover.landmarks { added.has(landmark.item) }
@@ -40,51 +44,60 @@ pub fn cover_flow(
     every item in witnesses.items { added.has(item) }
   }
 
-  var so_far = Cover<Int>.new(limit, distance), accepted = List<Int>()
+  var so_far = Cover<Int>.new(limit, distance), accepted = List<Int>(), files = List<Int>()
   for item in flow {
+    invariant so_far.seen == accepted.size and is_filed(accepted, files, so_far.landmarks)
     invariant if obeys_triangle_inequality_among(accepted, so_far.distance) {
-      is_tallied(accepted, so_far.landmarks, so_far.radius, so_far.distance)
+      is_within_reach(accepted, files, so_far.landmarks, so_far.distance)
     }
 
     spec before = so_far
     receipt = so_far.add(item) catch _ { continue }
-    spec crowd = before.landmarks + [
-      Landmark {
-        item,
-        number: so_far.seen,
-        count: 1,
-        reach: 0,
-        farthest: Example { item, number: so_far.seen, distance: 0 },
-      },
-    ]
-    proof if obeys_triangle_inequality_among(accepted + [item], so_far.distance) {
-      prove obeys_triangle_inequality_among(accepted, so_far.distance)
+    spec itself = Example { item, number: receipt.number, distance: 0 }
+    spec lone = Landmark { item, number: receipt.number, count: 1, reach: 0, farthest: itself }
+    proof {
       if receipt.outcome is :covered(found) {
-        counting_keeps_tally(
-          accepted, item, before.landmarks, so_far.landmarks, found.index, before.radius,
-          so_far.distance,
+        counting_keeps_files(
+          accepted, files, item, before.landmarks, so_far.landmarks, found.index, so_far.distance,
         )
       } else {
-        keeping_keeps_tally(
-          accepted, item, so_far.seen, before.landmarks, before.radius, so_far.distance,
-        )
-        if receipt.outcome is :grew(_) {
-          merging_keeps_tally(
+        keeping_keeps_files(accepted, files, lone, before.landmarks, so_far.distance)
+        if receipt.outcome is :grew(merges) {
+          merging_keeps_files(
             accepted + [item],
-            crowd,
+            files + [lone.number],
+            before.landmarks + [lone],
             so_far.landmarks,
-            before.radius,
-            so_far.radius - before.radius,
+            merges,
             so_far.distance,
           )
+          prove home_after(receipt.landmark, merges) == receipt.landmark
+          prove (files + [receipt.landmark]).map(home => home_after(home, merges))
+            == (files + [lone.number]).map(home => home_after(home, merges))
         }
+      }
+
+      prove if obeys_triangle_inequality_among(accepted + [item], so_far.distance) {
+        obeys_triangle_inequality_among(accepted, so_far.distance)
       }
     }
 
     accepted.push(item)
+    files.push(receipt.landmark)
+    if receipt.outcome is :grew(merges) { move_files(edit files, merges) }
   }
 
-  (so_far, accepted)
+  (so_far, accepted, files)
+}
+
+fn move_files(edit homes: List<Int>, merges: [Merge]) {
+  claim homes == (old homes).map(home => home_after(home, merges))
+
+  for at, merge in merges {
+    invariant homes == (old homes).map(home => home_after(home, merges[..at]))
+
+    homes = homes.map(home => if home == merge.departing { merge.heir } else { home })
+  }
 }
 
 spec fn obeys_triangle_inequality_among(items: [Int], distance: fn(Int, Int) -> Int) -> Bool {
@@ -95,30 +108,44 @@ spec fn obeys_triangle_inequality_among(items: [Int], distance: fn(Int, Int) -> 
   }
 }
 
-// Whether each item can be given a home, as `is_tally` says.
-spec fn is_tallied(
-  items: [Int],
-  landmarks: [Landmark<Int>],
-  radius: Int,
-  distance: fn(Int, Int) -> Int,
-) -> Bool {
-  any homes: Positions { is_tally(homes, items, landmarks, radius, distance) }
+// Whether each item's home is a landmark's number, and each landmark has exactly its count of
+// items, among which are itself and its farthest example.
+spec fn is_filed(items: [Int], homes: [Int], landmarks: [Landmark<Int>]) -> Bool {
+  homes.size == items.size
+    and every home in homes { has_number(landmarks, home) }
+    and every landmark in landmarks {
+      landmark.count == homes.count_of(landmark.number)
+        and is_under(landmark.number, landmark.item, landmark.number, items, homes)
+        and is_under(
+          landmark.number, landmark.farthest.item, landmark.farthest.number, items, homes,
+        )
+    }
 }
 
-// Whether each item's home is a landmark within the radius of it, and each landmark's count is the
-// number of items whose home it is.
-spec fn is_tally(
-  homes: Positions,
+spec fn has_number(landmarks: [Landmark<Int>], number: Int) -> Bool {
+  any landmark in landmarks { landmark.number == number }
+}
+
+// Whether this is the item that has this number, and it's filed under `home`.
+spec fn is_under(home: Int, item: Int, number: Int, items: [Int], homes: [Int]) -> Bool {
+  1 <= number <= items.size
+    and number <= homes.size
+    and items[number - 1] == item
+    and homes[number - 1] == home
+}
+
+// Whether each item is within the reach of the landmark that it's filed under.
+spec fn is_within_reach(
   items: [Int],
+  homes: [Int],
   landmarks: [Landmark<Int>],
-  radius: Int,
   distance: fn(Int, Int) -> Int,
 ) -> Bool {
-  homes.of.size == items.size
-    and every at, home in homes.of {
-      0 <= home < landmarks.size and distance(items[at], landmarks[home].item) <= radius
+  homes.size == items.size and every at, home in homes {
+    every landmark in landmarks {
+      if landmark.number == home { distance(items[at], landmark.item) <= landmark.reach }
     }
-    and every index, landmark in landmarks { landmark.count == homes.of.count_of(index) }
+  }
 }
 
 // Adds every item to a new cover, and returns how often its radius changed.

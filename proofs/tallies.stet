@@ -1,119 +1,109 @@
-// Each thing that `add` does keeps every item counted under a landmark that's within the radius.
+// Each thing that `add` does keeps every item filed under a landmark, and within its reach.
 
 part of proved
 
-proof fn counting_keeps_tally(
+proof fn counting_keeps_files(
   items: [Int],
+  homes: [Int],
   item: Int,
   before: [Landmark<Int>],
   after: [Landmark<Int>],
-  home: Int,
-  radius: Int,
+  index: Int,
   distance: fn(Int, Int) -> Int,
 ) {
-  require is_tallied(items, before, radius, distance)
-  require 0 <= home < before.size, distance(item, before[home].item) <= radius
-  require after.size == before.size
-  require every index, landmark in before {
-    after[index].item == landmark.item
-      and after[index].count == landmark.count + if index == home { 1 } else { 0 }
-  }
+  require is_filed(items, homes, before), are_oldest_first(before)
+  require 0 <= index < before.size, after.size == before.size
+  require has_counted(
+    before[index],
+    after[index],
+    item,
+    items.size + 1,
+    distance(item, before[index].item),
+  )
+  require every at, landmark in before { at == index or identical(after[at], landmark) }
 
-  claim is_tallied(items + [item], after, radius, distance)
-
-  prove every homes: Positions {
-    if is_tally(homes, items, before, radius, distance) {
-      is_tallied(items + [item], after, radius, distance)
-    }
-  } by {
-    prove is_tally(Positions { of: homes.of + [home] }, items + [item], after, radius, distance)
+  claim is_filed(items + [item], homes + [after[index].number], after)
+  claim if is_within_reach(items, homes, before, distance) {
+    is_within_reach(items + [item], homes + [after[index].number], after, distance)
   }
 }
 
-proof fn keeping_keeps_tally(
+proof fn keeping_keeps_files(
   items: [Int],
-  item: Int,
-  number: Int,
+  homes: [Int],
+  lone: Landmark<Int>,
   before: [Landmark<Int>],
-  radius: Int,
   distance: fn(Int, Int) -> Int,
 ) {
-  spec after = before + [
-    Landmark { item, number, count: 1, reach: 0, farthest: Example { item, number, distance: 0 } },
-  ]
+  require is_filed(items, homes, before), lone.number == items.size + 1, lone.count == 1
+  require lone.farthest.item == lone.item, lone.farthest.number == lone.number
+  require distance(lone.item, lone.item) <= lone.reach
 
-  require is_tallied(items, before, radius, distance), distance(item, item) <= radius
+  claim is_filed(items + [lone.item], homes + [lone.number], before + [lone])
+  claim if is_within_reach(items, homes, before, distance) {
+    is_within_reach(items + [lone.item], homes + [lone.number], before + [lone], distance)
+  }
 
-  claim is_tallied(items + [item], after, radius, distance)
+  prove every home in homes { home < lone.number }
+  prove homes.count_of(lone.number) == 0
+}
 
-  prove every homes: Positions {
-    if is_tally(homes, items, before, radius, distance) {
-      is_tallied(items + [item], after, radius, distance)
-    }
-  } by {
-    prove is_tally(
-      Positions { of: homes.of + [before.size] },
-      items + [item],
-      after,
-      radius,
-      distance,
+// An item's new home is its old home's heir, whose reach takes in all of the old one's.
+proof fn merging_keeps_files(
+  items: [Int],
+  homes: [Int],
+  before: [Landmark<Int>],
+  after: [Landmark<Int>],
+  merges: [Merge],
+  distance: fn(Int, Int) -> Int,
+) {
+  spec moved = homes.map(home => home_after(home, merges))
+
+  require is_filed(items, homes, before), is_handed_over(before, after, merges, distance)
+  require are_oldest_first(before), are_oldest_first(after)
+
+  claim is_filed(items, moved, after)
+  claim if is_within_reach(items, homes, before, distance)
+      and obeys_triangle_inequality_among(items, distance) {
+    is_within_reach(items, moved, after, distance)
+  }
+
+  prove every home in moved { has_number(after, home) }
+  prove every survivor in after { survivor.count == moved.count_of(survivor.number) } by {
+    heirs_inherit_items(homes, before, merges, survivor.number)
+    count_same(
+      homes,
+      home => has_number(before, home) and home_after(home, merges) == survivor.number,
+      home => home_after(home, merges) == survivor.number,
     )
   }
-}
 
-// An item's new home is its old home's heir, which is at most `reach` farther from it.
-proof fn merging_keeps_tally(
-  items: [Int],
-  before: [Landmark<Int>],
-  after: [Landmark<Int>],
-  radius: Int,
-  reach: Int,
-  distance: fn(Int, Int) -> Int,
-) {
-  require is_tallied(items, before, radius, distance), reach >= 0
-  require any heirs: Positions { is_handed_over(before, after, heirs, reach, distance) }
-  require obeys_triangle_inequality_among(items, distance)
-  require every landmark in before { items.has(landmark.item) }
-  require every landmark in after { items.has(landmark.item) }
-
-  claim is_tallied(items, after, radius + reach, distance)
-
-  prove every homes: Positions {
-    if is_tally(homes, items, before, radius, distance) {
-      every heirs: Positions {
-        if is_handed_over(before, after, heirs, reach, distance) {
-          is_tallied(items, after, radius + reach, distance)
-        }
-      }
-    }
-  } by {
-    prove every heirs: Positions {
-      if is_handed_over(before, after, heirs, reach, distance) {
-        is_tallied(items, after, radius + reach, distance)
-      }
-    } by {
-      moved = homes.of.map(home => heirs.of.get(home) else -1)
-      prove every index in 0..after.size {
-        moved.count_of(index) == inherited(before, heirs.of, index)
-      } by {
-        heirs_inherit_items(homes.of, before, heirs.of, index)
-      }
-
-      prove is_tally(Positions { of: moved }, items, after, radius + reach, distance)
-    }
+  prove every survivor in after {
+    is_under(survivor.number, survivor.item, survivor.number, items, moved)
   }
+
+  prove every survivor in after {
+    is_under(survivor.number, survivor.farthest.item, survivor.farthest.number, items, moved)
+  }
+
+  prove every landmark in before { items.has(landmark.item) }
+  prove every landmark in after { items.has(landmark.item) }
 }
 
 // What a landmark inherits is the number of items whose homes it's heir to.
-proof fn heirs_inherit_items(homes: [Int], before: [Landmark<Int>], heirs: [Int], index: Int) {
-  require heirs.size <= before.size, index >= 0
-  require every at, landmark in before { landmark.count == homes.count_of(at) }
+proof fn heirs_inherit_items(homes: [Int], before: [Landmark<Int>], merges: [Merge], number: Int) {
+  require are_oldest_first(before)
+  require every landmark in before { landmark.count == homes.count_of(landmark.number) }
 
-  claim homes.map(home => heirs.get(home) else -1).count_of(index)
-    == inherited(before, heirs, index)
+  claim homes.count(home => has_number(before, home) and home_after(home, merges) == number)
+    == inherited(before, merges, number)
 
-  if heirs.last() is some(heir) {
-    rest = heirs[..heirs.size - 1]
-    heirs_inherit_items(homes, before, rest, index)
+  if before.last() is some(last) {
+    rest = before[..before.size - 1]
+    heirs_inherit_items(homes, rest, merges, number)
+    prove not has_number(rest, last.number)
+    prove every home in homes {
+      has_number(before, home) == (has_number(rest, home) or home == last.number)
+    }
   }
 }

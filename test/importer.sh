@@ -20,7 +20,12 @@ grep -q 'has 1 call of `panic`\.' added.txt
 if grep -q 'unproved guard' added.txt; then exit 1; fi
 
 block 1 > src/main.stet
-stet release
+stet release > released.txt 2>&1
+cat released.txt
+
+# Their release doesn't have to prove the package's claims, which takes many seconds.
+if grep -q 'claims which prove a guard' released.txt; then exit 1; fi
+
 out/main > printed.txt
 block 2 | diff - printed.txt
 
