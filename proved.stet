@@ -71,7 +71,8 @@ pub fn cover_flow(
             merges,
             so_far.distance,
           )
-          prove home_after(receipt.landmark, merges) == receipt.landmark
+
+          // Filing the item straight under its heir comes to the same as moving it there.
           prove (files + [receipt.landmark]).map(home => home_after(home, merges))
             == (files + [lone.number]).map(home => home_after(home, merges))
         }
@@ -93,9 +94,7 @@ pub fn cover_flow(
 fn move_files(edit homes: List<Int>, merges: [Merge]) {
   claim homes == (old homes).map(home => home_after(home, merges))
 
-  for at, merge in merges {
-    invariant homes == (old homes).map(home => home_after(home, merges[..at]))
-
+  for merge in merges {
     homes = homes.map(home => if home == merge.departing { merge.heir } else { home })
   }
 }

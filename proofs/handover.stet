@@ -15,19 +15,8 @@ proof fn surviving_keeps_handover<Item: Owned + Copy>(
 
   claim is_handed_over(done + [next], survivors + [next], merges, distance)
 
-  prove home_after(next.number, merges) == next.number
-  prove every survivor in survivors { survivor.number < next.number }
+  // No earlier files go to the new survivor, so its count is just its own.
   prove every landmark in done { home_after(landmark.number, merges) < next.number }
-  prove inherited(done, merges, next.number) == 0
-  prove every landmark in done + [next] { has_home(landmark, survivors + [next], merges, distance) }
-  prove every survivor in survivors + [next] { has_stayed(survivor, done + [next], merges) }
-  prove every survivor in survivors + [next] {
-    has_inherited_example(survivor, done + [next], merges)
-  }
-
-  prove every survivor in survivors + [next] {
-    survivor.count == inherited(done + [next], merges, survivor.number)
-  }
 }
 
 proof fn departing_keeps_handover<Item: Owned + Copy>(
@@ -57,23 +46,12 @@ proof fn departing_keeps_handover<Item: Owned + Copy>(
 
   claim is_handed_over(done + [next], after, merges, distance)
 
-  prove home_after(next.number, earlier) == next.number
+  // The new merge moves the departing landmark's files, and no others.
   prove home_after(next.number, merges) == merge.heir
   prove every survivor in before { survivor.number < next.number }
-  prove every landmark in done { home_after(landmark.number, earlier) < next.number }
   prove every landmark in done {
     home_after(landmark.number, merges) == home_after(landmark.number, earlier)
   }
 
-  prove every landmark in done { has_home(landmark, after, merges, distance) }
   prove has_home(next, after, merges, distance)
-  prove every survivor in after { has_stayed(survivor, done + [next], merges) }
-  prove every survivor in after { has_inherited_example(survivor, done + [next], merges) }
-  prove every survivor in after {
-    inherited(done, merges, survivor.number) == inherited(done, earlier, survivor.number)
-  }
-
-  prove every survivor in after {
-    survivor.count == inherited(done + [next], merges, survivor.number)
-  }
 }

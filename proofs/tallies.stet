@@ -43,9 +43,6 @@ proof fn keeping_keeps_files(
   claim if is_within_reach(items, homes, before, distance) {
     is_within_reach(items + [lone.item], homes + [lone.number], before + [lone], distance)
   }
-
-  prove every home in homes { home < lone.number }
-  prove homes.count_of(lone.number) == 0
 }
 
 // An item's new home is its old home's heir, whose reach takes in all of the old one's.
@@ -71,23 +68,7 @@ proof fn merging_keeps_files(
   prove every home in moved { has_number(after, home) }
   prove every survivor in after { survivor.count == moved.count_of(survivor.number) } by {
     heirs_inherit_items(homes, before, merges, survivor.number)
-    count_same(
-      homes,
-      home => has_number(before, home) and home_after(home, merges) == survivor.number,
-      home => home_after(home, merges) == survivor.number,
-    )
   }
-
-  prove every survivor in after {
-    is_under(survivor.number, survivor.item, survivor.number, items, moved)
-  }
-
-  prove every survivor in after {
-    is_under(survivor.number, survivor.farthest.item, survivor.farthest.number, items, moved)
-  }
-
-  prove every landmark in before { items.has(landmark.item) }
-  prove every landmark in after { items.has(landmark.item) }
 }
 
 // What a landmark inherits is the number of items whose homes it's heir to.
@@ -101,9 +82,5 @@ proof fn heirs_inherit_items(homes: [Int], before: [Landmark<Int>], merges: [Mer
   if before.last() is some(last) {
     rest = before[..before.size - 1]
     heirs_inherit_items(homes, rest, merges, number)
-    prove not has_number(rest, last.number)
-    prove every home in homes {
-      has_number(before, home) == (has_number(rest, home) or home == last.number)
-    }
   }
 }
