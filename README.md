@@ -17,7 +17,10 @@ fn main() {
   var cover = Cover<Int>.new(3, degrees_apart)
   for reading in [20, 21, 20, 23, 90, 22, -40, 19] { _ = cover.add(reading) }
 
-  for landmark in cover.landmarks { Console.print("{landmark.item} stands for {landmark.count}") }
+  for landmark in cover.landmarks {
+    Console.print("{landmark.item} stands for {landmark.count}, all within {landmark.reach}")
+  }
+
   Console.print("radius {cover.radius}, and no choice could beat {cover.lower_bound()}")
   if cover.witnesses is some(witnesses) {
     Console.print("{witnesses.items} are at least {witnesses.gap} apart")
@@ -25,9 +28,9 @@ fn main() {
 }
 ```
 ```
-20 stands for 6
-90 stands for 1
--40 stands for 1
+20 stands for 6, all within 4
+90 stands for 1, all within 0
+-40 stands for 1, all within 0
 radius 4, and no choice could beat 2
 [20, 23, 90, -40] are at least 3 apart
 ```
@@ -35,18 +38,21 @@ radius 4, and no choice could beat 2
 | Call or field | What it gives |
 |-|-|
 | `Cover<Item>.new(limit, distance)` | An empty cover that keeps at most `limit` landmarks, which is at least 1. |
-| `add(item)` | `:covered(nearest)`, `:kept` as a new landmark, or `:grew` if the radius had to grow. |
+| `add(item)` | A receipt, with the item's `number`, the number of the `landmark` that it's now counted under, and an `outcome`: `:covered(nearest)`, `:kept` as a new landmark, or `:grew(merges)` if the radius had to grow. |
 | `nearest(item)` | The `index` of the item's nearest landmark and its `distance`, without adding it. |
-| `landmarks` | Each landmark's `item` and `count`, oldest first. A growth changes their positions. |
+| `landmarks` | Each landmark's `item`, `number`, `count`, `reach` and `farthest` example, oldest first. A growth changes their positions, but not their numbers. |
+| `landmark(number)` | The landmark that has this number, or none if no landmark has it now. |
 | `radius`, `seen` | The covering radius, and the number of items added. |
 | `witnesses` | `limit + 1` real `items`, no two closer than `gap`. It's none while the radius is 0. |
 | `lower_bound()` | Half that gap, rounded up. No `limit` landmarks could have a smaller radius. |
 
-An item costs at most `limit + 1` distances. A growth costs at most `limit` squared more, and happens at most 62 times. The cover holds at most `2 * limit + 1` items between calls, however many it has seen.
+Accepted items are numbered from 1. A landmark's `reach` is its own radius: nothing that's counted under it is farther away. Its `farthest` example has an `item`, with its `number` and exact `distance`. That's the farthest that it knows of, and after a merge a forgotten item may be farther.
+
+An item costs at most `limit + 1` distances. A growth costs at most `limit * (limit + 1)` more, and happens at most 62 times. The cover holds at most `3 * limit + 1` items between calls, however many it has seen.
 
 ### The distance function
 
-It's a named function that returns an Int, and may have stored arguments, as in `weighted(_, _, weights)`. It has to be 0 from an item to itself, be the same in both directions, and obey the triangle inequality: going from a to c is never farther than going by way of b. A squared distance doesn't, and nor does cosine distance. **The package can't check the last two,** and without them the radius and the lower bound can be wrong.
+It's a named function that returns an Int, and may have stored arguments, as in `weighted(_, _, weights)`. It has to be 0 from an item to itself, be the same in both directions, and obey the triangle inequality: going from a to c is never farther than going by way of b. A squared distance doesn't, and nor does cosine distance. **The package can't check the last two,** and without them the radius, the reaches and the lower bound can be wrong.
 
 `add` fails with `BadDistance`, and changes nothing, if the nearest landmark's distance is negative or over 2^60, or if an item that it would keep isn't 0 from itself.
 
@@ -64,22 +70,59 @@ fn millimeters_apart(a: Point, b: Point) -> Int {
 }
 ```
 
+### Keeping a label or a total
+
+Keep it by the landmark's number, and follow each growth's merges. Each has the `departing` landmark's number and `count`, its `heir`'s number and the `distance` between them, and the oldest to depart is first. A new item that's merged at once is listed too, with a count of 1, but its receipt already names the heir, so don't count it twice.
+
+```stet
+import acme/landmarks { Cover }
+
+fn degrees_apart(a: Int, b: Int) -> Int { (a - b).abs() }
+
+fn main() {
+  var cover = Cover<Int>.new(3, degrees_apart), totals = Map<Int, Int>()
+  for reading in [5, 10, 20, 25, 90, 200] {
+    receipt = cover.add(reading)
+    totals.get_or_insert(receipt.landmark, 0) += reading
+    if receipt.outcome is :grew(merges) {
+      for merge in merges {
+        if totals.swap_remove(merge.departing) is some(total) {
+          totals.get_or_insert(merge.heir, 0) += total
+        }
+      }
+    }
+  }
+
+  for landmark in cover.landmarks {
+    Console.print("#{landmark.number} has a total of {totals[landmark.number]}")
+  }
+}
+```
+```
+#1 has a total of 60
+#5 has a total of 90
+#6 has a total of 200
+```
+
 ## Demos
 
     stet build demo/places.stet -o tmp/places && tmp/places
     stet build demo/messages.stet -o tmp/messages && tmp/messages < demo/sample.log
 
-The first summarizes a million made-up locations. The second picks examples from the lines that you give it, such as a log's. Each takes about a second for a million items. Lines of many thousands of words are slower: comparing two takes time in proportion to their length times the number of words that differ.
+The first summarizes a million made-up locations. The second picks examples from the lines that you give it, such as a log's. Both show each landmark's reach and, where that isn't 0, its farthest example. Each takes about a second for a million items. Lines of many thousands of words are slower: comparing two takes time in proportion to their length times the number of words that differ.
 
 ## What's proved
 
 These hold for any flow, limit and distance function. The prover checks them with Ints as the items, which can stand for any others. It checks the rules about a single call again for the demos' types.
 
 - Every item that was added is within the radius of some landmark, if the distance obeys the triangle inequality among those items. What it gives for refused items doesn't matter.
-- On the same condition, the counts are honest, also after merges: the items can be shared out so that each landmark gets exactly its count, and every item is within the radius of its own landmark. A growth hands each count whole to one landmark.
+- If you file each item under the landmark that you're told, and move the files as the merges say, each landmark has exactly its count of items. It's among them, and so is its farthest example, each with its own item's number. That example's distance is exact.
+- If the distance obeys the triangle inequality among the items that were added, every item so filed is within its own landmark's reach. Whatever the distance, no reach is more than the radius.
+- Accepted items are numbered 1, 2, 3 and so on. Looking up a number finds the landmark that has it, or none if there isn't one.
+- A growth's merges are in the order of the departing landmarks' numbers, and each has the right count and distance.
 - Landmarks are items that were added, there are never more than the limit, and their counts add up to the number of items added.
-- An added item that was already covered is counted under its nearest landmark, and the oldest wins a tie.
-- The radius never shrinks. It grows only for an item that's outside it when there's no room for another landmark, and then it doubles one or more times, or goes from 0 to the witnesses' `gap`. The witnesses are then `limit + 1` items that were added. The closest two are exactly `gap` apart, which is more than half the old radius.
+- An added item that was already covered is counted under its nearest landmark, and the oldest wins a tie. That landmark's reach and its farthest example's distance rise to the item's distance, if that's more.
+- The radius never shrinks. It grows only for an item that's outside it when there's no room for another landmark, and then it goes from 0 to the witnesses' `gap`, or doubles once, and again only while it's less than the gap plus the largest reach. The witnesses are then `limit + 1` items that were added. The closest two are exactly `gap` apart, which is more than half the old radius.
 - No `limit` centers, real items or not, can cover the items with a radius under `lower_bound()`, if the distance obeys the triangle inequality and is the same in both directions among those centers and the witnesses. The radius is at most 8 times that.
 - An item is never refused if it's 0 from itself and its distances to the landmarks are in range. It's always refused if its nearest distance is out of range, or if it would be kept and isn't 0 from itself. A refused item changes nothing.
 - `whole_units` accepts exactly the lengths from 0 to 2^48. It keeps a 0 between equal items, and rounds any other length up and adds 1. If it accepts the lengths among three items, and those miss the triangle inequality by at most a unit, their distances obey it. That your formula is so accurate is up to you.
@@ -88,12 +131,12 @@ These hold for any flow, limit and distance function. The prover checks them wit
 
 ## What's only tested
 
-- That a merged landmark's count goes to the nearest older survivor, and just which landmarks survive. Generated flows are compared with a slow model that remembers every item. They have refused items among the good ones, limits up to 40 (150 in a fixed flow), and distances up to 2^60 and past it.
-- That no distance is measured without the helper whose calls the proof of the costs counts. A script counts the real calls on a flow that reaches the bound.
+- That a merged landmark's heir is the nearest older survivor, and just which landmarks survive. Also that a merge raises a reach just as NOTES.md says and picks the farthest candidate as the example, and that the lowest number wins any tie for that. Generated flows are compared with a slow model that remembers every item. They have refused items among the good ones, limits up to 40 (150 in a fixed flow), and distances up to 2^60 and past it.
+- That no distance is measured without the helper whose calls the proof of the costs counts. A script counts the real calls on a flow whose growth compares every pair.
 - That the `hypot` example is accurate enough for `whole_units`, on points in a row at every scale.
-- That `whole_units` leaves every accepted item within the radius when some are over 2^48 apart. Those have no distance, so the proofs about covering don't apply.
+- That `whole_units` leaves every accepted item within a landmark's reach, and measures every farthest example, when some are over 2^48 apart. Those have no distance, so the proofs about covering don't apply.
 - Which `BadDistance` a refusal gives, and that `lower_bound()` is exactly half the gap, rounded up.
-- That the demos' distances obey the triangle inequality, and that the messages demo counts changed words correctly, and quickly for long lines that are similar.
-- That the examples above work in a new program, and what `stet add` says of the package.
+- That the demos' distances obey the triangle inequality, and that the messages demo counts changed words correctly, and quickly for long lines that are similar. Also what the demos print for a landmark.
+- That the examples above work in a new program, what `stet add` says of the package, and that the program's release doesn't have to prove these claims again.
 
 The limit has to be at least 1, which is checked at run time where your program doesn't prove it.

@@ -42,3 +42,8 @@ END
 
 stet release
 test "$(out/main)" = 5001
+
+block 4 > src/main.stet
+stet release
+out/main > printed.txt
+block 5 | diff - printed.txt
