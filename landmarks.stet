@@ -54,9 +54,28 @@ BadDistance is Shown {
   }
 }
 
-// A landmark left in a growth, and its `count` items went to its heir, which is `distance` away.
-// `departing` and `heir` are their numbers.
+// A landmark left, and its `count` items went to its heir, which is `distance` away. `departing`
+// and `heir` are their numbers.
 pub data Merge { departing: Int, heir: Int, count: Int, distance: Int }
+
+// Why a merge that the user asked for can't be made.
+pub type BadMerge =
+  | no_landmark(Int)        // No landmark has this number now.
+  | same_landmark(Int)      // This number was given twice.
+  | too_far(Int)            // They're this far apart, so the heir's reach would pass the radius.
+  | negative_distance(Int)  // The distance function gave this answer.
+
+BadMerge is Shown {
+  fn text(self) -> Text {
+    match self {
+      :no_landmark(number) => "no landmark has the number {number}"
+      :same_landmark(number) => "landmark {number} can't be merged into itself"
+      :too_far(apart) =>
+        "the landmarks are {apart} apart, so the heir's reach would pass the radius"
+      :negative_distance(answer) => "a distance can't be negative, but one was {answer}"
+    }
+  }
+}
 
 // What became of a new item.
 pub type Outcome =
@@ -248,6 +267,31 @@ pub fn Cover.add(edit self, item: Item) -> Receipt fails BadDistance {
 
   landmark = if merges.last() is some(last) and last.departing == @seen { last.heir } else { @seen }
   Receipt { number: @seen, landmark, outcome: :grew(merges) }
+}
+
+// Merges the landmark whose number is `departing` into the one whose number is `heir`, as a growth
+// would, which frees a place. The radius stays as it is, so the heir's reach has to fit within it.
+pub fn Cover.merge(edit self, departing: Int, heir: Int) -> Merge fails BadMerge {
+  from = @position_of(departing) else fail :no_landmark(departing)
+  to = @position_of(heir) else fail :no_landmark(heir)
+  if from == to { fail :same_landmark(heir) }
+
+  leaving = @landmarks[from]
+  apart = measure(leaving.item, @landmarks[to].item, @distance)
+  if apart < 0 { fail :negative_distance(apart) }
+  if i128(apart) + leaving.reach > @radius { fail :too_far(apart) }
+
+  // The example may be older than the heir, and then `add` never checked this distance.
+  example_apart = measure(leaving.farthest.item, @landmarks[to].item, @distance)
+  if example_apart < 0 { fail :negative_distance(example_apart) }
+
+  merge = @landmarks[to].absorb(leaving, apart, example_apart)
+  _ = @landmarks.remove(from)
+  merge
+}
+
+fn Cover.position_of(self, number: Int) -> Size? {
+  @landmarks.find_where(landmark => landmark.number == number)
 }
 
 fn add_to_count(edit count: Int, more: Int) { count = checked_sum(count, more) }

@@ -1,18 +1,18 @@
 // How a cover searches its landmarks, and makes room when it has one too many.
 //
-// Distances are always measured from the newer item to the older one, so a merge repeats calls that
-// were checked when the newer one was added. That goes for a farthest example too, since its heir
-// was already a landmark then.
+// A growth measures from the newer landmark to the older one, so it repeats calls that were checked
+// when the newer one was added. A farthest example may be older than its heir, after a user's own
+// merge, so that distance may never have been checked. If it's negative, the example loses.
 
 part of landmarks
 
 // Every distance is measured through this, so that claims can count them.
 inline fn measure<Item: Owned + Copy>(
-  newer: Item,
-  older: Item,
+  from: Item,
+  to: Item,
   distance: fn(Item, Item) -> Int,
 ) -> Int {
-  distance(newer, older)
+  distance(from, to)
 }
 
 // The first of the nearest landmarks wins.
@@ -84,18 +84,14 @@ fn grown_radius(radius: Int, gap: Int, reach: Int) -> Int {
   grown
 }
 
-// Takes over all that a departing landmark stands for. The two are `apart` from each other.
-fn Landmark.absorb(
-  edit self,
-  departing: Landmark<Item>,
-  apart: Int,
-  distance: fn(Item, Item) -> Int,
-) {
+// Takes over all that a departing landmark stands for. That one is `apart` from this, and its
+// farthest example is `example_apart`.
+fn Landmark.absorb(edit self, departing: Landmark<Item>, apart: Int, example_apart: Int) -> Merge {
   add_to_count(edit @count, departing.count)
   @reach = max(@reach, checked_sum(apart, departing.reach))
   @consider(departing.item, departing.number, apart)
-  example = departing.farthest
-  @consider(example.item, example.number, measure(example.item, @item, distance))
+  @consider(departing.farthest.item, departing.farthest.number, example_apart)
+  Merge { departing: departing.number, heir: @number, count: departing.count, distance: apart }
 }
 
 // Goes from the oldest landmark to the newest. One that's within `span` of an older survivor is
@@ -159,13 +155,8 @@ fn merged<Item: Owned + Copy>(
       }
 
       edit heir = survivors[found.index]
-      heir.absorb(landmark, found.distance, distance)
-      merges.push(Merge {
-        departing: landmark.number,
-        heir: heir.number,
-        count: landmark.count,
-        distance: found.distance,
-      })
+      example_apart = measure(landmark.farthest.item, heir.item, distance)
+      merges.push(heir.absorb(landmark, found.distance, example_apart))
 
       proof departing_keeps_handover(
         crowd[..at],

@@ -1,5 +1,6 @@
-// The owner's cases for what each landmark stands for. Items are whole numbers on a line.
-import landmarks { Cover, Receipt, Witnesses }
+// The owner's cases for what each landmark stands for, and for their own merges. Items are whole
+// numbers on a line.
+import landmarks { Cover, Merge, Receipt, Witnesses }
 
 fn along_line(a: Int, b: Int) -> Int { (a - b).abs() }
 
@@ -8,18 +9,29 @@ data Run { cover: Cover<Int>, receipts: List<Receipt>, radii: List<Int> }
 
 fn run_of(limit: Int, items: [Int]) -> Run {
   var run = Run { cover: Cover<Int>.new(limit, along_line), receipts: [], radii: [] }
-  for item in items {
-    run.receipts.push(run.cover.add(item))
-    run.radii.push(run.cover.radius)
-  }
-
+  run.add(items)
   run
+}
+
+fn Run.add(edit self, items: [Int]) {
+  for item in items {
+    @receipts.push(@cover.add(item))
+    @radii.push(@cover.radius)
+  }
+}
+
+fn as_written(merge: Merge) -> (Int, Int, Int, Int) {
+  (merge.departing, merge.heir, merge.count, merge.distance)
+}
+
+fn Run.merge(edit self, departing: Int, heir: Int) -> (Int, Int, Int, Int) {
+  as_written(@cover.merge(departing, heir))
 }
 
 // The merges that the item with this number caused, as (departing, heir, count, distance).
 fn Run.merges(self, number: Int) -> List<(Int, Int, Int, Int)> {
   :grew(merges) = @receipts[number - 1].outcome else return []
-  merges.map(merge => (merge.departing, merge.heir, merge.count, merge.distance))
+  merges.map(as_written)
 }
 
 // Each landmark, as (item, number, count, reach).
@@ -94,4 +106,78 @@ test "case 7: a refused item takes no number" {
   expect repeat.number == 2 and repeat.landmark == 1
   expect run.cover.add(7) == Receipt { number: 3, landmark: 3, outcome: :kept }
   expect run.landmarks()[0] == (5, 1, 2, 0) and run.examples()[0] == (5, 1, 0)
+}
+
+// The first four cases of a user's own merges begin with this.
+fn three_landmarks() -> Run {
+  run = run_of(3, [0, 6, 7, 100, 104])
+  expect run.cover.radius == 8 and run.cover.witnesses?.items == [0, 6, 100, 104]
+  expect run.landmarks() == [(0, 1, 1, 0), (6, 2, 2, 1), (100, 4, 2, 4)]
+  run
+}
+
+test "own merge 1: it frees a place, so the next new item doesn't cause a growth" {
+  var run = three_landmarks()
+  run.add([-7])
+  before = copy run.cover
+  expect run.merge(2, 1) == (2, 1, 2, 6)
+  expect run.landmarks()[0] == (0, 1, 4, 7) and run.examples()[0] == (7, 3, 7)
+  expect run.cover.landmark(2) is none and run.cover.landmark(4) == before.landmark(4)
+  expect run.cover.radius == 8 and run.cover.witnesses == before.witnesses
+
+  expect run.cover.add(200) == Receipt { number: 7, landmark: 7, outcome: :kept }
+  expect run.cover.radius == 8
+}
+
+test "own merge 2: the first item departs for a newer heir" {
+  var run = three_landmarks()
+  expect run.merge(1, 2) == (1, 2, 1, 6)
+  expect run.landmarks() == [(6, 2, 3, 6), (100, 4, 2, 4)] and run.examples()[0] == (0, 1, 6)
+
+  receipt = run.cover.add(0)
+  expect receipt.number == 6 and receipt.landmark == 2 and run.examples()[0] == (0, 1, 6)
+}
+
+test "own merge 3: a later growth follows the same rules" {
+  var run = three_landmarks()
+  _ = run.merge(1, 2)
+  run.add([0, -3, 200])
+  expect run.receipts[6] == Receipt { number: 7, landmark: 7, outcome: :kept }
+  expect run.receipts[7].number == 8 and run.radii[6..] == [8, 16]
+  expect run.cover.witnesses?.items == [6, 100, -3, 200] and run.merges(8) == [(7, 2, 1, 9)]
+  expect run.landmarks()[0] == (6, 2, 5, 9) and run.examples()[0] == (-3, 7, 9)
+}
+
+test "own merge 4: a number that no landmark has is refused, and so is one that's given twice" {
+  var run = three_landmarks()
+  before = copy run.cover
+  expect run.merge(3, 1) fails :no_landmark(3)
+  expect run.merge(2, 9) fails :no_landmark(9)
+  expect run.merge(2, 2) fails :same_landmark(2)
+  expect run.cover == before
+
+  expect run.merge(2, 1) == (2, 1, 2, 6)
+  expect run.merge(2, 1) fails :no_landmark(2)
+
+  var empty = run_of(3, [])
+  expect empty.merge(1, 2) fails :no_landmark(1)
+}
+
+test "own merge 5: the departing landmark is farther from the heir than its farthest example is" {
+  var run = run_of(3, [0, 6, 5, 100, 104])
+  expect run.merge(2, 1) == (2, 1, 2, 6)
+  expect run.landmarks()[0] == (0, 1, 3, 7) and run.examples()[0] == (6, 2, 6)
+}
+
+test "own merge 6: two merges free two places" {
+  var run = run_of(4, [0, 6, -5, 7, 100, 104])
+  expect run.cover.radius == 8
+  expect run.merge(2, 1) == (2, 1, 2, 6)
+  expect run.merge(3, 1) == (3, 1, 1, 5)
+  expect run.landmarks()[0] == (0, 1, 4, 7) and run.examples()[0] == (7, 4, 7)
+
+  expect run.cover.add(50) == Receipt { number: 7, landmark: 7, outcome: :kept }
+  expect run.cover.add(200) == Receipt { number: 8, landmark: 8, outcome: :kept }
+  expect run.cover.radius == 8
+  expect run.cover.landmarks.map(landmark => landmark.item) == [0, 100, 50, 200]
 }
