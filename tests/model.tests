@@ -1,7 +1,7 @@
 // Compares a cover with a slow model, which is written from README.md and NOTES.md. The model keeps
 // every item, in the group of the landmark that it's counted under.
 import landmarks {
-  BadDistance, Cover, Example, Landmark, Merge, Nearest, Outcome, Receipt, Witnesses,
+  BadDistance, BadMerge, Cover, Example, Landmark, Merge, Nearest, Outcome, Receipt, Witnesses,
 }
 import random
 
@@ -57,6 +57,14 @@ fn Group.landmark(self, metric: Metric) -> Landmark<Spot> {
     reach: @reach,
     farthest: farthest_example,
   }
+}
+
+// Takes in another group, whose landmark is `distance` away.
+fn Group.inherit(edit self, group: Group, distance: Int, metric: Metric) -> Merge {
+  @members.extend(group.members)
+  @candidates.extend([group.members[0], group.farthest(metric)])
+  if distance + group.reach > @reach { @reach = distance + group.reach }
+  Merge { departing: group.number(), heir: @number(), count: group.members.size, distance }
 }
 
 type Model {
@@ -122,16 +130,7 @@ fn Model.grow(edit self) -> List<Merge> {
   for group in @groups {
     found = nearest_group(survivors, group.spot(), @metric)
     if found is some(heir) and (heir.distance <= gap or 2 * heir.distance <= @radius) {
-      survivors[heir.index].members.extend(group.members)
-      survivors[heir.index].candidates.extend([group.members[0], group.farthest(@metric)])
-      through = heir.distance + group.reach
-      if through > survivors[heir.index].reach { survivors[heir.index].reach = through }
-      merges.push(Merge {
-        departing: group.number(),
-        heir: survivors[heir.index].number(),
-        count: group.members.size,
-        distance: heir.distance,
-      })
+      merges.push(survivors[heir.index].inherit(group, heir.distance, @metric))
     } else {
       survivors.push(group)
     }
@@ -139,6 +138,20 @@ fn Model.grow(edit self) -> List<Merge> {
 
   @groups = survivors
   merges
+}
+
+// No landmark has a flaw, so no distance here is negative.
+fn Model.merge(edit self, departing: Int, heir: Int) -> Merge fails BadMerge {
+  group = @groups.first_where(each => each.number() == departing) else fail :no_landmark(departing)
+  var home = @groups.first_where(each => each.number() == heir) else fail :no_landmark(heir)
+  if departing == heir { fail :same_landmark(heir) }
+
+  merge = home.inherit(group, measure(group.spot(), home.spot(), @metric), @metric)
+  if home.reach > @radius { fail :too_far(merge.distance) }
+
+  others = @groups.filter(each => each.number() != departing and each.number() != heir)
+  @groups = (others + [home]).sorted_by(each => each.number())
+  merge
 }
 
 // The fewest centers that cover some places on a line, wherever they're put.
@@ -154,30 +167,52 @@ fn centers_needed(places: [Int], radius: Int) -> Int {
   needed
 }
 
-type Answer = accepted(Receipt) | refused(BadDistance)
+type Answer = accepted(Receipt) | refused(BadDistance) | merged(Merge) | not_merged(BadMerge)
 
-// Adds each spot to a cover and a model, and returns their answers, which have to be the same.
-fn checked_answers(limit: Int, spots: [Spot], metric: Metric) -> List<Answer> {
+fn expect_same(cover: Cover<Spot>, model: Model) {
+  metric = model.metric
+  expect cover.landmarks == model.groups.map(group => group.landmark(metric))
+  expect cover.radius == model.radius and cover.witnesses == model.witnesses
+  expect cover.seen == model.groups.sum(group => group.members.size)
+
+  // Every item is within its own landmark's reach, which is within the radius.
+  for group in model.groups {
+    expect group.members.all(member => measure(member.spot, group.spot(), metric) <= group.reach)
+    expect group.reach <= cover.radius
+  }
+}
+
+// Picks the numbers for a merge. Few pairs are close enough, so it often looks for one that is.
+fn Model.pick_pair(self, edit rng: random.Rng) -> (Int, Int) {
+  group = rng.choice(@groups) else return (1, 2)
+  near = @groups.filter(each => 0 < measure(group.spot(), each.spot(), @metric) <= @radius)
+  heir = rng.choice(near) else rng.choice(@groups) else group
+  (group.number() + if rng.chance(0.1) { 1 } else { 0 }, heir.number() - rng.below(10) / 9)
+}
+
+// Adds each spot to a cover and a model, and returns their answers, which have to be the same. With
+// a `merge_seed`, it also asks both for merges between the spots.
+fn checked_answers(
+  limit: Int,
+  spots: [Spot],
+  metric: Metric,
+  merge_seed: u64? = none,
+) -> List<Answer> {
   var cover = Cover<Spot>.new(limit, measure(_, _, metric)), model = Model { limit, metric }
-  var answers = List<Answer>()
+  var answers = List<Answer>(), rng = random.new(merge_seed else 0)
   for spot in spots {
     before = copy cover
     answer = Answer.accepted(cover.add(spot)) catch problem { Answer.refused(problem) }
     expected = Answer.accepted(model.add(spot)) catch problem { Answer.refused(problem) }
     expect answer == expected
     if answer is :refused(_) { expect cover == before }
-
-    expect cover.landmarks == model.groups.map(group => group.landmark(metric))
-    expect cover.radius == model.radius and cover.witnesses == model.witnesses
-    expect cover.seen == model.groups.sum(group => group.members.size)
-
-    // Every item is within its own landmark's reach, which is within the radius.
-    for group in model.groups {
-      expect group.members.all(member => measure(member.spot, group.spot(), metric) <= group.reach)
-      expect group.reach <= cover.radius
-    }
-
+    expect_same(cover, model)
     answers.push(answer)
+
+    while merge_seed is not none and rng.chance(0.5) {
+      (departing, heir) = model.pick_pair(edit rng)
+      answers.push(checked_merge(edit cover, edit model, departing, heir))
+    }
   }
 
   for number in 0..=cover.seen + 1 {
@@ -192,6 +227,16 @@ fn checked_answers(limit: Int, spots: [Spot], metric: Metric) -> List<Answer> {
   }
 
   answers
+}
+
+fn checked_merge(edit cover: Cover<Spot>, edit model: Model, departing: Int, heir: Int) -> Answer {
+  before = copy cover
+  answer = Answer.merged(cover.merge(departing, heir)) catch why { Answer.not_merged(why) }
+  expected = Answer.merged(model.merge(departing, heir)) catch why { Answer.not_merged(why) }
+  expect answer == expected
+  if answer is :not_merged(_) { expect cover == before }
+  expect_same(cover, model)
+  answer
 }
 
 // A flow whose spots are up to 2^bits from the origin or from an earlier spot, where bits rises
@@ -224,6 +269,17 @@ test "a cover agrees with the model" (seed: u64, limit: Limit, a: Bits, b: Bits,
   _ = checked_answers(limit, spreading_flow(seed, 30 + 3 * limit, min(a, b), max(a, b)), metric)
 }
 
+test "a cover agrees with the model when the user merges too" (
+  seed: u64,
+  limit: Limit,
+  a: Bits,
+  b: Bits,
+  metric: Metric,
+) {
+  flow = spreading_flow(seed, 30 + 3 * limit, min(a, b), max(a, b))
+  _ = checked_answers(limit, flow, metric, ~seed)
+}
+
 // Each coordinate is within 1 of a multiple of 2^58, so distances fall on either side of the
 // largest.
 type Quarters = Int where -4 <= it <= 4
@@ -233,9 +289,11 @@ type FewLimit = Int where 1 <= it <= 4
 test "a cover agrees with the model around the largest distance" (
   limit: FewLimit,
   places: [(Quarters, Nudge)],
+  merge_seed: u64,
 ) {
   spots = places.map(((quarters, nudge)) => Spot { x: quarters * (1 << 58) + nudge, y: 0 })
   _ = checked_answers(limit, spots, :columns)
+  _ = checked_answers(limit, spots, :columns, merge_seed)
 }
 
 test "a long flow agrees with the model, and has every kind of answer" {
@@ -247,4 +305,14 @@ test "a long flow agrees with the model, and has every kind of answer" {
   expect answers.any(answer => answer is :refused(:not_zero_to_itself(_)))
   expect answers.any(answer => answer is :refused(:out_of_range(distance)) and distance < 0)
   expect answers.any(answer => answer is :refused(:out_of_range(distance)) and distance > farthest)
+}
+
+test "a long flow with merges agrees with the model, and has every kind of answer to one" {
+  answers = checked_answers(each(7, 40), spreading_flow(1, 900, 0, 60), each(Metric.all), 2)
+  expect answers.count(answer => answer is :accepted(Receipt { outcome: :grew(_), .. })) >= 5
+  expect answers.any(answer => answer is :merged(merge) and merge.heir < merge.departing)
+  expect answers.any(answer => answer is :merged(merge) and merge.heir > merge.departing)
+  expect answers.any(answer => answer is :not_merged(:no_landmark(_)))
+  expect answers.any(answer => answer is :not_merged(:same_landmark(_)))
+  expect answers.any(answer => answer is :not_merged(:too_far(_)))
 }

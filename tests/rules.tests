@@ -1,4 +1,4 @@
-// Checks the rules in NOTES.md after every item, against a list of all the items so far.
+// Checks the rules in NOTES.md after every item and merge, against a list of all the items so far.
 import landmarks { Cover, Receipt }
 
 type Spot { x: i8, y: i8 }
@@ -84,7 +84,31 @@ fn expect_filed(cover: Cover<Spot>, files: Files, seen: [Spot], metric: Metric) 
   }
 }
 
-fn checked_cover(limit: Limit, items: [Spot], metric: Metric) -> Cover<Spot> {
+// Asks for every merge of two landmarks, and follows those that aren't refused.
+fn merge_all(edit cover: Cover<Spot>, edit files: Files, seen: [Spot], metric: Metric) {
+  numbers = cover.landmarks.map(landmark => landmark.number)
+
+  // Whether older or newer heirs are tried first changes with each item.
+  for departing in if seen.size % 2 == 0 { numbers } else { numbers.reversed() } {
+    for heir in numbers {
+      before = copy cover
+      merge = cover.merge(departing, heir) catch _ {
+        expect cover == before
+        continue
+      }
+
+      moved = files.under.swap_remove(merge.departing) else panic("a landmark had no files")
+      expect merge.count == moved.size
+      files.under[merge.heir].extend(moved)
+
+      expect cover.radius == before.radius and cover.witnesses == before.witnesses
+      expect_filed(cover, files, seen, metric)
+      expect_rules(cover, cover.limit, seen, metric)
+    }
+  }
+}
+
+fn checked_cover(limit: Limit, items: [Spot], metric: Metric, merges: Bool = false) -> Cover<Spot> {
   var cover = Cover<Spot>.new(limit, measure(_, _, metric)), files = Files {}
   for index, item in items {
     before = copy cover
@@ -100,19 +124,21 @@ fn checked_cover(limit: Limit, items: [Spot], metric: Metric) -> Cover<Spot> {
     }
 
     expect_rules(cover, limit, items[..=index], metric)
+    if merges { merge_all(edit cover, edit files, items[..=index], metric) }
   }
 
   cover
 }
 
 test "the rules hold after every item" (limit: Limit, items: [Spot], metric: Metric) {
-  _ = checked_cover(limit, items, metric)
+  for merges in [false, true] { _ = checked_cover(limit, items, metric, merges) }
 }
 
 // Items that drift outward make the radius grow most often, and move old items' landmarks the most.
 test "the rules hold for items that drift outward" (limit: Limit, items: [Spot], metric: Metric) {
   origin = Spot { x: 0, y: 0 }
-  _ = checked_cover(limit, items.sorted_by(item => measure(item, origin, metric)), metric)
+  drifting = items.sorted_by(item => measure(item, origin, metric))
+  for merges in [false, true] { _ = checked_cover(limit, drifting, metric, merges) }
 }
 
 // The best radius on a line, where a landmark may be at any whole number. Each one covers as much
@@ -134,9 +160,11 @@ fn best_radius(limit: Limit, places: [Int]) -> Int {
 }
 
 fn expect_near_best(limit: Limit, items: [Spot]) {
-  cover = checked_cover(limit, items, :columns)
   best = best_radius(limit, items.map(item => Int(item.x)))
-  expect cover.lower_bound() <= best <= cover.radius <= 8 * best
+  for merges in [false, true] {
+    cover = checked_cover(limit, items, :columns, merges)
+    expect cover.lower_bound() <= best <= cover.radius <= 8 * best
+  }
 }
 
 test "the best radius is between the lower bound and the radius" (limit: Limit, items: [Spot]) {
