@@ -1,5 +1,5 @@
 // Checks that distances from `whole_units` obey the triangle inequality, at every size of length.
-import landmarks { Cover, unmeasurable, whole_units }
+import landmarks { Cover, Example, unmeasurable, whole_units }
 import random
 
 // A side may be unmeasurable, which gets an item refused. Otherwise none may be too long.
@@ -122,11 +122,21 @@ test "accepted items are covered even if some are too far apart to measure" (
   limit: Limit,
   places: [(Quarters, Nudge)],
 ) {
+  merges = each(false, true)
   var cover = Cover<Int>.new(limit, along_line), added = List<Int>()
   for (quarters, nudge) in places {
     place = quarters * (1 << 46) + nudge
     _ = cover.add(place) catch _ { continue }
     added.push(place)
+
+    // The oldest landmark departs if it can, since a newer heir was never measured from its items.
+    if merges {
+      numbers = cover.landmarks.map(landmark => landmark.number)
+      for heir in numbers {
+        _ = cover.merge(numbers[0], heir) catch _ {}
+      }
+    }
+
     for item in added {
       expect cover.landmarks.any(landmark => (item - landmark.item).abs() <= landmark.reach)
     }
@@ -144,4 +154,35 @@ test "a landmark that's too far away to measure gets an item refused, even besid
   expect cover.landmarks.map(landmark => landmark.item) == [0, 1 << 48] and cover.radius > 5
   expect cover.nearest(-5) fails :out_of_range(unmeasurable)
   expect cover.add(-5) fails :out_of_range(unmeasurable)
+}
+
+test "a merge is refused if its farthest example is too far from the heir to measure" {
+  sixteenth = 1 << 44
+  var cover = Cover<Int>.new(2, along_line)
+  for place in [0, -6, 6, 15, 8] { _ = cover.add(place * sixteenth) }
+
+  // The reach would fit, but -6 came before 15, and is 21 sixteenths of the longest length from it.
+  expect cover.landmarks.map(landmark => landmark.item) == [0, 15 * sixteenth]
+  expect cover.landmarks[0].farthest.item == -6 * sixteenth and cover.radius > 22 * sixteenth
+  before = copy cover
+  expect cover.merge(1, 4) fails :negative_distance(unmeasurable)
+  expect cover == before
+}
+
+// This stands for a length that's too long for just one pair, which takes more than a line.
+fn with_blind_spot(a: Int, b: Int) -> Int {
+  if (min(a, b), max(a, b)) == (-1, 30) { unmeasurable } else { (a - b).abs() }
+}
+
+test "a growth passes over a farthest example that it can't measure, but still reaches it" {
+  var cover = Cover<Int>.new(4, with_blind_spot)
+  for item in [0, -1, 100, 104, 109, 30, 12] { _ = cover.add(item) }
+  _ = cover.merge(1, 7)
+  expect cover.landmark(7)?.farthest.item == -1
+
+  // 12 is merged into 30, which is older than it, but newer than its example.
+  for item in [200, 300] { _ = cover.add(item) }
+  heir = cover.landmark(6) else panic("30 is still a landmark")
+  expect heir.count == 4 and heir.reach == 31 and cover.radius == 32
+  expect heir.farthest == Example { item: 12, number: 7, distance: 18 }
 }
