@@ -272,6 +272,49 @@ pub fn Cover.add(edit self, item: Item) -> Receipt fails BadDistance {
 // Merges the landmark whose number is `departing` into the one whose number is `heir`, as a growth
 // would, which frees a place. The radius stays as it is, so the heir's reach has to fit within it.
 pub fn Cover.merge(edit self, departing: Int, heir: Int) -> Merge fails BadMerge {
+  claim if fails { identical(self, old self) }
+  claim @radius == old @radius and identical(@witnesses, old @witnesses) and @seen == old @seen
+  claim @limit == old @limit and identical(@distance, old @distance)
+  claim measure.calls.size <= 2
+  claim too_many_items never called
+
+  // It's refused for these reasons, and no others.
+  claim succeeds == any leaving in old @landmarks {
+    leaving.number == departing and any home in old @landmarks {
+      home.number == heir and can_merge(leaving, home, @radius, @distance)
+    }
+  }
+
+  // The merge says where everything went, just as a growth's do.
+  claim if succeeds {
+    result.departing == departing
+      and result.heir == heir
+      and is_described(result, old @landmarks, @distance)
+      and is_handed_over(old @landmarks, @landmarks, [result], @distance)
+  }
+
+  // One landmark leaves, its heir takes over, and no other changes.
+  claim if succeeds {
+    @landmarks.size == old @landmarks.size - 1
+      and every landmark in @landmarks { landmark.number != departing }
+  }
+
+  claim every before in old @landmarks {
+    if before.number != departing and before.number != heir {
+      any after in @landmarks { identical(after, before) }
+    }
+  }
+
+  claim if succeeds {
+    every leaving in old @landmarks {
+      every before in old @landmarks {
+        if leaving.number == departing and before.number == heir {
+          any after in @landmarks { has_absorbed(before, after, leaving, @distance) }
+        }
+      }
+    }
+  }
+
   from = @position_of(departing) else fail :no_landmark(departing)
   to = @position_of(heir) else fail :no_landmark(heir)
   if from == to { fail :same_landmark(heir) }
@@ -458,6 +501,47 @@ pub spec fn has_counted<Item: Owned + Copy>(
     and after.reach == max(before.reach, apart)
     and after.farthest.distance == max(before.farthest.distance, apart)
     and (shows(after, item, number) or identical(after.farthest, before.farthest))
+}
+
+// Whether they're two different landmarks, `leaving` and its farthest example can be measured to
+// `heir`, and all that `leaving` reaches is then within the radius.
+pub spec fn can_merge<Item: Owned + Copy>(
+  leaving: Landmark<Item>,
+  heir: Landmark<Item>,
+  radius: Int,
+  distance: fn(Item, Item) -> Int,
+) -> Bool {
+  leaving.number != heir.number
+    and 0 <= distance(leaving.item, heir.item) <= radius - leaving.reach
+    and 0 <= distance(leaving.farthest.item, heir.item)
+}
+
+// Whether `after` is `before` with `leaving` merged into it.
+pub spec fn has_absorbed<Item: Owned + Copy>(
+  before: Landmark<Item>,
+  after: Landmark<Item>,
+  leaving: Landmark<Item>,
+  distance: fn(Item, Item) -> Int,
+) -> Bool {
+  apart = distance(leaving.item, before.item)
+  example_apart = distance(leaving.farthest.item, before.item)
+  identical(after.item, before.item)
+    and after.number == before.number
+    and after.count == before.count + leaving.count
+    and after.reach == max(before.reach, apart + leaving.reach)
+    and (identical(after.farthest, before.farthest) or shows_either(after, leaving))
+    and is_unbeaten(after.farthest, before.farthest.number, before.farthest.distance)
+    and is_unbeaten(after.farthest, leaving.number, apart)
+    and is_unbeaten(after.farthest, leaving.farthest.number, example_apart)
+}
+
+// Whether the candidate with this number is no farther than the example, and no older if it ties.
+pub spec fn is_unbeaten<Item: Owned + Copy>(
+  example: Example<Item>,
+  number: Int,
+  apart: Int,
+) -> Bool {
+  apart < example.distance or (apart == example.distance and number >= example.number)
 }
 
 // Where a file that's under this landmark's number ends up, if it's moved as each merge says.

@@ -6,13 +6,16 @@ import ./landmarks {
 
 part proofs/rounding, proofs/tallies
 
-// Adds every item to a new cover, files each under the landmark that it's told, and moves the files
-// as the merges say. Returns the cover, the items that weren't refused, and the number that each of
-// those ends up filed under. The items are Ints, which can stand for any others, since nothing is
-// known about the distance function.
+// What a user can do to a cover. The items are Ints, which can stand for any others, since nothing
+// is known about the distance function.
+pub type Step = add(Int) | merge(Int, Int)
+
+// Takes every step on a new cover, files each item under the landmark that it's told, and moves the
+// files as the merges say. Returns the cover, the items that weren't refused, and the number that
+// each of those ends up filed under.
 pub fn cover_flow(
   limit: Limit,
-  flow: [Int],
+  flow: [Step],
   take distance: fn(Int, Int) -> Int,
 ) -> (Cover<Int>, List<Int>, List<Int>) {
   spec cover = result.0
@@ -22,7 +25,7 @@ pub fn cover_flow(
     (old distance)(a, a) == 0 and every b: Int { 0 <= (old distance)(a, b) <= max_distance }
   }
 
-  claim if is_in_range { added == flow }
+  claim if is_in_range { added == items_of(flow) }
 
   // These ask nothing of the distances to refused items, which may be nonsense.
   claim if obeys_triangle_inequality_among(added, old distance) {
@@ -45,13 +48,31 @@ pub fn cover_flow(
   }
 
   var so_far = Cover<Int>.new(limit, distance), accepted = List<Int>(), files = List<Int>()
-  for item in flow {
+  for step in flow {
     invariant so_far.seen == accepted.size and is_filed(accepted, files, so_far.landmarks)
     invariant if obeys_triangle_inequality_among(accepted, so_far.distance) {
       is_within_reach(accepted, files, so_far.landmarks, so_far.distance)
     }
 
     spec before = so_far
+    item = match step {
+      :add(item) => item
+      :merge(departing, heir) => {
+        merge = so_far.merge(departing, heir) catch _ { continue }
+        proof merging_keeps_files(
+          accepted,
+          files,
+          before.landmarks,
+          so_far.landmarks,
+          [merge],
+          so_far.distance,
+        )
+
+        move_files(edit files, [merge])
+        continue
+      }
+    }
+
     receipt = so_far.add(item) catch _ { continue }
     spec itself = Example { item, number: receipt.number, distance: 0 }
     spec lone = Landmark { item, number: receipt.number, count: 1, reach: 0, farthest: itself }
@@ -97,6 +118,10 @@ fn move_files(edit homes: List<Int>, merges: [Merge]) {
   for merge in merges {
     homes = homes.map(home => if home == merge.departing { merge.heir } else { home })
   }
+}
+
+spec fn items_of(flow: [Step]) -> [Int] {
+  flow.filter_map(step => if step is :add(item) { item } else { none })
 }
 
 spec fn obeys_triangle_inequality_among(items: [Int], distance: fn(Int, Int) -> Int) -> Bool {
@@ -147,16 +172,20 @@ spec fn is_within_reach(
   }
 }
 
-// Adds every item to a new cover, and returns how often its radius changed.
-pub fn count_growths(limit: Limit, flow: [Int], take distance: fn(Int, Int) -> Int) -> Int {
+// Takes every step on a new cover, and returns how often its radius changed.
+pub fn count_growths(limit: Limit, flow: [Step], take distance: fn(Int, Int) -> Int) -> Int {
   claim result <= 62
 
   var cover = Cover<Int>.new(limit, distance), growths = 0
-  for item in flow {
+  for step in flow {
     invariant growths == 0 or (1 <= growths <= 62 and cover.radius >= 1 << (growths - 1))
 
     before = cover.radius
-    _ = cover.add(item) catch _ {}
+    match step {
+      :add(item) => _ = cover.add(item) catch _ {}
+      :merge(departing, heir) => _ = cover.merge(departing, heir) catch _ {}
+    }
+
     if cover.radius != before { growths += 1 }
   }
 
