@@ -140,15 +140,18 @@ fn merged<Item: Owned + Copy>(
     // Until the first merge, each landmark is compared with all the older ones, so the closest two
     // can't both survive.
     invariant survivors.size < at or identical(survivors, crowd[..at])
-    invariant 2 * measure.calls.size <= at * (at - 1) + 2 * (at - survivors.size)
     invariant is_handed_over(crowd[..at], survivors, merges, distance)
-    invariant every merge in merges { is_described(merge, crowd[..at], distance) }
+
+    // Each pair so far was measured at most once, and each merge measured one example.
+    invariant 2 * measure.calls.size <= at * (at - 1) + 2 * (at - survivors.size)
 
     spec before = survivors
     spec earlier = merges
     if nearest_of(survivors, landmark.item, distance) is some(found) and found.distance <= span {
-      // These save a long search for why the counts fit.
+      // This saves a long search for why the counts fit.
       prove survivors.sum(each => each.count) == crowd[..at].sum(each => each.count)
+
+      // So the heir's count and the departing one's are parts of the crowd's total.
       prove if every each in crowd { each.count >= 1 } {
         survivors[found.index].count <= survivors.sum(each => each.count)
           and crowd[..at].sum(each => each.count) + landmark.count <= crowd.sum(each => each.count)

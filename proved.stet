@@ -98,10 +98,6 @@ pub fn cover_flow(
             == (files + [lone.number]).map(home => home_after(home, merges))
         }
       }
-
-      prove if obeys_triangle_inequality_among(accepted + [item], so_far.distance) {
-        obeys_triangle_inequality_among(accepted, so_far.distance)
-      }
     }
 
     accepted.push(item)

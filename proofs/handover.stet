@@ -48,10 +48,7 @@ proof fn departing_keeps_handover<Item: Owned + Copy>(
 
   // The new merge moves the departing landmark's files, and no others.
   prove home_after(next.number, merges) == merge.heir
-  prove every survivor in before { survivor.number < next.number }
   prove every landmark in done {
     home_after(landmark.number, merges) == home_after(landmark.number, earlier)
   }
-
-  prove has_home(next, after, merges, distance)
 }
