@@ -334,6 +334,9 @@ pub fn Cover.merge(edit self, departing: Int, heir: Int) -> Merge fails BadMerge
 }
 
 fn Cover.position_of(self, number: Int) -> Size? {
+  // Without this, an importer's release would prove the long claims to index by the result.
+  claim if result is some(index) { index < @landmarks.size }
+
   @landmarks.find_where(landmark => landmark.number == number)
 }
 
