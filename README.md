@@ -39,8 +39,9 @@ radius 4, and no choice could beat 2
 |-|-|
 | `Cover<Item>.new(limit, distance)` | An empty cover that keeps at most `limit` landmarks, which is at least 1. |
 | `add(item)` | A receipt, with the item's `number`, the number of the `landmark` that it's now counted under, and an `outcome`: `:covered(nearest)`, `:kept` as a new landmark, or `:grew(merges)` if the radius had to grow. |
+| `merge(departing, heir)` | Merges two landmarks, by their numbers, and returns the merge. It fails with `BadMerge` if that can't be done. |
 | `nearest(item)` | The `index` of the item's nearest landmark and its `distance`, without adding it. |
-| `landmarks` | Each landmark's `item`, `number`, `count`, `reach` and `farthest` example, oldest first. A growth changes their positions, but not their numbers. |
+| `landmarks` | Each landmark's `item`, `number`, `count`, `reach` and `farthest` example, oldest first. A merge changes their positions, but not their numbers. |
 | `landmark(number)` | The landmark that has this number, or none if no landmark has it now. |
 | `radius`, `seen` | The covering radius, and the number of items added. |
 | `witnesses` | `limit + 1` real `items`, no two closer than `gap`. It's none while the radius is 0. |
@@ -48,7 +49,7 @@ radius 4, and no choice could beat 2
 
 Accepted items are numbered from 1. A landmark's `reach` is its own radius: nothing that's counted under it is farther away. Its `farthest` example has an `item`, with its `number` and exact `distance`. That's the farthest that it knows of, and after a merge a forgotten item may be farther.
 
-An item costs at most `limit + 1` distances. A growth costs at most `limit * (limit + 1)` more, and happens at most 62 times. The cover holds at most `3 * limit + 1` items between calls, however many it has seen.
+An item costs at most `limit + 1` distances. A growth costs at most `limit * (limit + 1)` more, and happens at most 62 times. A merge of your own costs at most two. The cover holds at most `3 * limit + 1` items between calls, however many it has seen.
 
 ### The distance function
 
@@ -104,6 +105,51 @@ fn main() {
 #6 has a total of 200
 ```
 
+### Merging two landmarks yourself
+
+If two landmarks are the same kind of thing, merge them to free a place. Give the number of the one that's to depart, and then its heir's. The heir may be older or newer, and needn't be the nearest. It keeps its item and number, and its count, reach and farthest example change as they would in a growth. You get the merge in the form that a growth lists it, so move your labels or totals in the same way. The radius, the witnesses, `seen` and the other landmarks stay as they are.
+
+```stet
+import acme/landmarks { Cover }
+
+fn degrees_apart(a: Int, b: Int) -> Int { (a - b).abs() }
+
+fn main() {
+  var cover = Cover<Int>.new(3, degrees_apart)
+  for reading in [0, 6, 7, 100, 104] { _ = cover.add(reading) }
+
+  // The radius is 8, and the landmarks are 0 (#1), 6 (#2) and 100 (#4).
+  for (departing, heir) in [(2, 1), (2, 1), (4, 1)] {
+    merge = cover.merge(departing, heir) catch why {
+      Console.print("refused: {why}")
+      continue
+    }
+
+    Console.print("#{merge.departing} gave {merge.count} items to #{merge.heir}")
+  }
+
+  _ = cover.add(200)
+  Console.print("{cover.landmarks.map(landmark => landmark.item)} at radius {cover.radius}")
+}
+```
+```
+#2 gave 2 items to #1
+refused: no landmark has the number 2
+refused: the landmarks are 100 apart, so the heir's reach would pass the radius
+[0, 100, 200] at radius 8
+```
+
+A refused merge changes nothing, and its `BadMerge` says why:
+
+| Case | Why |
+|-|-|
+| `:no_landmark(number)` | No landmark has that number now. |
+| `:same_landmark(number)` | You gave that number twice. |
+| `:too_far(distance)` | The distance between the two, plus the departing landmark's reach, is more than the radius. |
+| `:negative_distance(answer)` | The distance to the heir was negative, from the departing landmark or its farthest example. `whole_units` gives -1 for a length that's too long. |
+
+**Only landmarks that are close enough can be merged,** since everything has to stay within the radius. So no merge fits while the radius is 0, and a newly kept landmark can't be merged before the next growth. If the departing landmark's reach is what's in the way, the merge may fit the other way round.
+
 ## Demos
 
     stet build demo/places.stet -o tmp/places && tmp/places
@@ -113,29 +159,30 @@ The first summarizes a million made-up locations. The second picks examples from
 
 ## What's proved
 
-These hold for any flow, limit and distance function. The prover checks them with Ints as the items, which can stand for any others. It checks the rules about a single call again for the demos' types.
+These hold for any flow, limit and distance function, with any merges of your own along the way. The prover checks them with Ints as the items, which can stand for any others. It checks the rules about a single `add` again for the demos' types.
 
 - Every item that was added is within the radius of some landmark, if the distance obeys the triangle inequality among those items. What it gives for refused items doesn't matter.
-- If you file each item under the landmark that you're told, and move the files as the merges say, each landmark has exactly its count of items. It's among them, and so is its farthest example, each with its own item's number. That example's distance is exact.
+- If you file each item under the landmark that you're told, and move the files as the merges say, your own included, each landmark has exactly its count of items. It's among them, and so is its farthest example, each with its own item's number. That example's distance is exact.
 - If the distance obeys the triangle inequality among the items that were added, every item so filed is within its own landmark's reach. Whatever the distance, no reach is more than the radius.
 - Accepted items are numbered 1, 2, 3 and so on. Looking up a number finds the landmark that has it, or none if there isn't one.
 - A growth's merges are in the order of the departing landmarks' numbers, and each has the right count and distance.
+- Your own merge is refused just when one of the four reasons above applies, and then it changes nothing. Otherwise it returns the right numbers, count and distance, and the departing landmark is gone. The heir keeps its item and number, and adds the departing count to its own. Its reach rises to the distance plus the departing reach, if that's more. Its farthest example is the farthest of its own, the departing landmark and that one's example, and the lowest number wins a tie. Nothing else changes, and the landmarks stay oldest first.
 - Landmarks are items that were added, there are never more than the limit, and their counts add up to the number of items added.
 - An added item that was already covered is counted under its nearest landmark, and the oldest wins a tie. That landmark's reach and its farthest example's distance rise to the item's distance, if that's more.
 - The radius never shrinks. It grows only for an item that's outside it when there's no room for another landmark, and then it goes from 0 to the witnesses' `gap`, or doubles once, and again only while it's less than the gap plus the largest reach. The witnesses are then `limit + 1` items that were added. The closest two are exactly `gap` apart, which is more than half the old radius.
 - No `limit` centers, real items or not, can cover the items with a radius under `lower_bound()`, if the distance obeys the triangle inequality and is the same in both directions among those centers and the witnesses. The radius is at most 8 times that.
 - An item is never refused if it's 0 from itself and its distances to the landmarks are in range. It's always refused if its nearest distance is out of range, or if it would be kept and isn't 0 from itself. A refused item changes nothing.
 - `whole_units` accepts exactly the lengths from 0 to 2^48. It keeps a 0 between equal items, and rounds any other length up and adds 1. If it accepts the lengths among three items, and those miss the triangle inequality by at most a unit, their distances obey it. That your formula is so accurate is up to you.
-- The costs above hold: the number of distances for an item and for a growth, the number of growths, and the number of items held.
+- The costs above hold: the number of distances for an item, a growth and your own merge, the number of growths, and the number of items held.
 - No index or arithmetic in the package can fail. Its one `panic`, which `stet add` mentions, is reached only by a cover's 2^63rd item. Your distance function's own panics aren't covered.
 
 ## What's only tested
 
-- That a merged landmark's heir is the nearest older survivor, and just which landmarks survive. Also that a merge raises a reach just as NOTES.md says and picks the farthest candidate as the example, and that the lowest number wins any tie for that. Generated flows are compared with a slow model that remembers every item. They have refused items among the good ones, limits up to 40 (150 in a fixed flow), and distances up to 2^60 and past it.
-- That no distance is measured without the helper whose calls the proof of the costs counts. A script counts the real calls on a flow whose growth compares every pair.
+- That in a growth a merged landmark's heir is the nearest older survivor, and just which landmarks survive. Also that a growth's merge raises a reach just as NOTES.md says and picks the farthest candidate as the example, and that the lowest number wins any tie for that. Generated flows are compared with a slow model that remembers every item. They have refused items among the good ones, merges of the user's own, limits up to 40 (150 in a fixed flow), and distances up to 2^60 and past it.
+- That no distance is measured without the helper whose calls the proof of the costs counts. A script counts the real calls on a flow whose growth compares every pair, and for a user's merges.
 - That the `hypot` example is accurate enough for `whole_units`, on points in a row at every scale.
-- That `whole_units` leaves every accepted item within a landmark's reach, and measures every farthest example, when some are over 2^48 apart. Those have no distance, so the proofs about covering don't apply.
-- Which `BadDistance` a refusal gives, and that `lower_bound()` is exactly half the gap, rounded up.
+- That `whole_units` leaves every accepted item within a landmark's reach, and measures every farthest example, when some are over 2^48 apart. Those have no distance, so the proofs about covering don't apply. After you merge into a newer heir, a later growth may pass over a candidate that it can't measure.
+- Which `BadDistance` or `BadMerge` a refusal gives, and that `lower_bound()` is exactly half the gap, rounded up.
 - That the demos' distances obey the triangle inequality, and that the messages demo counts changed words correctly, and quickly for long lines that are similar. Also what the demos print for a landmark.
 - That the examples above work in a new program, what `stet add` says of the package, and that the program's release doesn't have to prove these claims again.
 

@@ -47,3 +47,10 @@ block 4 > src/main.stet
 stet release
 out/main > printed.txt
 block 5 | diff - printed.txt
+
+block 6 > src/main.stet
+stet release > released.txt 2>&1
+cat released.txt
+if grep -q 'claims which prove a guard' released.txt; then exit 1; fi
+out/main > printed.txt
+block 7 | diff - printed.txt
