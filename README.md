@@ -59,7 +59,7 @@ It's a named function that returns an Int, and may have stored arguments, as in 
 
 For a float length, pick a unit that's too small to matter, and call `whole_units` with the two items and the length between them. It adds less than 2 units, which absorbs an error of up to a third of a unit in each length, so that rounding doesn't break the triangle inequality. Errors grow with the length, so it only accepts lengths up to `max_length`, which is 2^48 units, or 281 million km in millimeters. Up to there, a formula that's right to 1 part in 10^15 is good enough, and a rougher one needs a larger unit. A length that's longer, negative or NaN becomes -1. If that's the distance to any landmark, `add` and `nearest` refuse the item, so leave out wild values: one that comes first is kept, and gets every ordinary item refused.
 
-Only items that are `==` can be 0 apart, and your formula has to treat those alike (0.0 and -0.0 are `==`, but `atan2` tells them apart). Any others are at least 1 apart, even in the same place, as bearings of 0 and 360 are. You can pass just the part of each item that your formula reads, such as its coordinates.
+Only items that are `==` can be 0 apart, and your formula has to treat those alike (0.0 and -0.0 are `==`, but `atan2` tells them apart). Any others are at least 1 apart, even in the same place, as bearings of 0 and 360 are. An item's length to itself has to be exactly 0, or `add` won't keep it, and a formula that ends in `acos` often misses that. You can pass just the part of each item that your formula reads, such as its coordinates.
 
 ```stet
 import acme/landmarks { whole_units }
@@ -161,19 +161,45 @@ The first summarizes a million made-up locations. The second picks examples from
 
 These hold for any flow, limit and distance function, with any merges of your own along the way. The prover checks them with Ints as the items, which can stand for any others. It checks the rules about a single `add` again for the demos' types.
 
-- Every item that was added is within the radius of some landmark, if the distance obeys the triangle inequality among those items. What it gives for refused items doesn't matter.
-- If you file each item under the landmark that you're told, and move the files as the merges say, your own included, each landmark has exactly its count of items. It's among them, and so is its farthest example, each with its own item's number. That example's distance is exact.
-- If the distance obeys the triangle inequality among the items that were added, every item so filed is within its own landmark's reach. Whatever the distance, no reach is more than the radius.
-- Accepted items are numbered 1, 2, 3 and so on. Looking up a number finds the landmark that has it, or none if there isn't one.
+Some rules speak of *filing*. That means that you file each item under the landmark that its receipt names, and move the files as the merges say, your own included.
+
+**Covering.** These rules need a distance that obeys the triangle inequality among the items that were accepted.
+- Every accepted item is within the radius of some landmark.
+- Every filed item is within its own landmark's reach.
+- No `limit` centers, real items or not, can cover the items with a radius under `lower_bound()`. For this, the distance also has to obey the inequality for those centers, and be the same in both directions.
+
+**Landmarks**
+- Landmarks are items that were added, and there are never more than the limit. Their counts add up to the number of items added.
+- Each landmark has exactly its count of items filed under it. It's among them, and so is its farthest example, each with the right number. That example's distance is exact.
+- No reach is more than the radius.
+- Looking up a number finds the landmark that has it, or none if there isn't one.
+
+**Adding an item**
+- Accepted items are numbered 1, 2, 3 and so on.
+- An item that's within the radius is counted under its nearest landmark, and the oldest wins a tie. That landmark's reach and its farthest example's distance rise to the item's distance, if that's more.
+- An item is never refused if it's 0 from itself, and from 0 to 2^60 from every landmark. It's always refused if its nearest distance is outside that range, or if it would be kept and isn't 0 from itself. A refused item changes nothing.
+
+**Growing**
+- The radius never shrinks. It grows only for an item that's outside it when there's no room for another landmark. Other landmarks might still have covered everything with the old radius.
+- The first growth takes it from 0 to the witnesses' `gap`. Each later one doubles it once, and again only while it's less than the gap plus the largest reach.
+- The witnesses are `limit + 1` items that were added. The closest two are exactly `gap` apart, which is more than half the old radius.
+- The radius is at most 8 times `lower_bound()`.
 - A growth's merges are in the order of the departing landmarks' numbers, and each has the right count and distance.
-- Your own merge is refused just when one of the four reasons above applies, and then it changes nothing. Otherwise it returns the right numbers, count and distance, and the departing landmark is gone. The heir keeps its item and number, and adds the departing count to its own. Its reach rises to the distance plus the departing reach, if that's more. Its farthest example is the farthest of its own, the departing landmark and that one's example, and the lowest number wins a tie. Nothing else changes, and the landmarks stay oldest first.
-- Landmarks are items that were added, there are never more than the limit, and their counts add up to the number of items added.
-- An added item that was already covered is counted under its nearest landmark, and the oldest wins a tie. That landmark's reach and its farthest example's distance rise to the item's distance, if that's more.
-- The radius never shrinks. It grows only for an item that's outside it when there's no room for another landmark, and then it goes from 0 to the witnesses' `gap`, or doubles once, and again only while it's less than the gap plus the largest reach. The witnesses are then `limit + 1` items that were added. The closest two are exactly `gap` apart, which is more than half the old radius.
-- No `limit` centers, real items or not, can cover the items with a radius under `lower_bound()`, if the distance obeys the triangle inequality and is the same in both directions among those centers and the witnesses. The radius is at most 8 times that.
-- An item is never refused if it's 0 from itself and its distances to the landmarks are in range. It's always refused if its nearest distance is out of range, or if it would be kept and isn't 0 from itself. A refused item changes nothing.
-- `whole_units` accepts exactly the lengths from 0 to 2^48. It keeps a 0 between equal items, and rounds any other length up and adds 1. If it accepts the lengths among three items, and those miss the triangle inequality by at most a unit, their distances obey it. That your formula is so accurate is up to you.
-- The costs above hold: the number of distances for an item, a growth and your own merge, the number of growths, and the number of items held.
+
+**Your own merge**
+- It's refused just when one of the four `BadMerge` reasons applies, and then it changes nothing.
+- Otherwise it returns the right numbers, count and distance, and the departing landmark is gone.
+- The heir keeps its item and number, and adds the departing count to its own. Its reach rises to the distance plus the departing reach, if that's more.
+- The heir's farthest example is the farthest of three: the one that it had, the departing landmark, and that landmark's example. The lowest number wins a tie.
+- Nothing else changes, and the landmarks stay oldest first.
+
+**`whole_units`**
+- It accepts exactly the lengths from 0 to 2^48.
+- It gives 0 only if the items are equal and the length is exactly 0. It rounds any other length up and adds 1, even an item's length to itself.
+- If it accepts the lengths among three items, and those miss the triangle inequality by at most a unit, their distances obey it. It's up to you that your formula is so accurate, and that it gives the same lengths for items that are `==`, such as 0.0 and -0.0.
+
+**Costs and panics**
+- The costs under "Using it" hold: the number of distances for an item, a growth and your own merge, the number of growths, and the number of items held.
 - No index or arithmetic in the package can fail. Its one `panic`, which `stet add` mentions, is reached only by a cover's 2^63rd item. Your distance function's own panics aren't covered.
 
 ## What's only tested
