@@ -29,3 +29,40 @@ README.md or NOTES.md allows each of these, but each could hurt a user.
 3. **A wild first item spoils a cover for good.** With the README's `millimeters_apart`, the point (1e30, 0) is kept, and then (1, 2) is refused. With plain Ints, a first timestamp of 0 gets today's in nanoseconds (1.8e18) refused. No call removes a landmark, and the failure doesn't say which one is at fault.
 4. **An item that was accepted can be refused later.** With a limit of 2 and `whole_units` on a line, add 0, -5, 100 and 2^48. Adding -5 again fails, though it's within the radius of 0.
 5. **A distance that breaks the triangle inequality gives a wrong radius without warning,** even when the cover holds the evidence. With squared differences, a limit of 2 and the items 0, 10, 14, 100, 110, the radius is 128, and landmark 0 has reach 116 and a farthest example at 196.
+
+## 2027-01-09, a second look, where that review didn't
+
+I found no bug in the package, and one more in the messages demo. The code hasn't changed since the review above, so its bug and its questions still stand.
+
+### What I tried
+- Known answers: 20,000 flows with 36,295 growths and 4,790 merges of my own, against the best landmarks found by brute force. The distances were graphs, trees, stars, all ties, a grid and a line up to 2^60. Counts, reaches, examples and witnesses were always right, `lower_bound()` never passed the best radius, and the worst radius was 7.9 times the best.
+- Covers inside larger programs: a cover of covers, a Map of covers, a copy kept across a merge, a cover given its own example, and one shared by eight tasks that add and merge. Releases pass with `must only panic explicitly`, and with a claim about `add` and `merge` on texts. Three small programs and the places demo print the same with `--js`.
+- NaN, infinities, -0.0, the smallest float and a limit of 0, which all behave as README.md says.
+- Times: a stored argument of a million numbers costs nothing. Forcing 45 growths at a limit of 10,000 takes 6.5 s.
+- The places demo's distance, on 30 million triangles with two corners on nearly opposite sides of the earth. None broke a rule.
+- The messages demo on a real log, its own output, the same log twice, blank lines, other encodings, a folder as input and a full disk as output. Ten million lines take no more memory than 100,000.
+
+### Bug: in a log that isn't UTF-8, the messages demo counts different messages as the same one
+**Input:** "disk ready" and "link failure" in Russian, as a Windows program would write them.
+
+    stet build demo/messages.stet -o tmp/messages
+    printf 'диск готов\nсбой связи\n' | iconv -f UTF-8 -t CP1251 | tmp/messages
+
+**Right answer:** two landmarks, as the same lines give in UTF-8, or else an error. They have no word in common, so they're 2 words apart, and SPEC.md says that every item is within the reported radius of a landmark. README.md doesn't say that the log has to be UTF-8.
+
+**What it did:** it printed one unreadable landmark with a count of 2 and a reach of 0, then "Every message is within 0 words of one of those", and exited with 0. In Latin-1 the line stays readable, so the mistake is easier to miss: `printf 'user M\374ller in\nuser M\366ller in\n'` (Müller and Möller) gives the same counts.
+
+### For the owner to decide
+README.md or NOTES.md allows each of these, but each could hurt a user.
+
+1. **One growth can double the radius twice where once would cover everything.** With a limit of 2, the items 0, 4, 100 and 105 take it from 4 to 16, though the reaches are then 4 and 5. On 3,000 lines of 300 random words, the demo reports a radius of 1,196 words, though no two lines can be over 300 apart. SPEC.md says "doubling that distance only when forced to". Should the second doubling depend on the reaches that the merges really leave?
+2. **After nine kinds of message, the messages demo can miss a new kind altogether.** Its radius is then 8 words, which covers any two lines of up to 8 words. Below, 1,000 kernel panics are counted under "job 401 sent 12 emails" and appear nowhere in the summary, though one of the eight places is free. Should the demo use a distance with finer steps, or README.md warn of this?
+
+       { cat demo/sample.log
+         printf '%s\n' 'backup finished without errors at noon' 'cache was cleared by admin today' \
+           'payment 77 declined by the bank' 'worker 3 restarted after a crash'
+         yes 'KERNEL PANIC out of memory' | head -1000; } | tmp/messages
+
+3. **A line without spaces is one word,** so a log in compact JSON or in Chinese ends up as one landmark. A fatal error after 1,000 logins is counted under the first login, and isn't shown.
+4. **A NaN in a field that the distance doesn't read gets an item refused, just when it's new.** With `whole_units(a, b, …)` on temperatures alone, a reading of 90 degrees whose humidity is NaN fails with `:not_zero_to_itself(1)`, since it isn't `==` to itself. Passing only the temperatures avoids that, but README.md offers it without saying that it matters here.
+5. **A cover can't be saved.** `Cover` isn't `Json`, and nothing builds one from its fields. So a program that follows an endless flow loses its counts, numbers and merges at a restart, unless it keeps the whole flow. SPEC.md doesn't ask for saving.
