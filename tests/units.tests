@@ -1,5 +1,5 @@
 // Checks that distances from `whole_units` obey the triangle inequality, at every size of length.
-import landmarks { Cover, Example, unmeasurable, whole_units }
+import landmarks { Cover, Example, Nearest, unmeasurable, whole_units }
 import random
 
 // A side may be unmeasurable, which gets an item refused. Otherwise none may be too long.
@@ -185,4 +185,26 @@ test "a growth passes over a farthest example that it can't measure, but still r
   heir = cover.landmark(6) else panic("30 is still a landmark")
   expect heir.count == 4 and heir.reach == 31 and cover.radius == 32
   expect heir.farthest == Example { item: 12, number: 7, distance: 18 }
+}
+
+data Place { latitude: F64, longitude: F64 }
+
+// The spherical law of cosines, by which a place can be 0.095 meters from itself.
+fn meters_by_cosines(a: Place, b: Place) -> Int {
+  (from, to) = (a.latitude.to_radians(), b.latitude.to_radians())
+  turn = (a.longitude - b.longitude).to_radians()
+  cosine = from.sin() * to.sin() + from.cos() * to.cos() * turn.cos()
+  whole_units(a, b, 6_371_000.0 * min(cosine, 1.0).acos())
+}
+
+test "places are kept and found again, though their formula puts some a little way from themselves" {
+  places = List.filled_by(90, degrees => Place { latitude: F64(degrees), longitude: 10.0 })
+  var cover = Cover<Place>.new(100, meters_by_cosines)
+  for place in places { expect cover.add(place).outcome == :kept }
+  for index, place in places {
+    expect cover.add(place).outcome == :covered(Nearest { index, distance: 0 })
+  }
+
+  expect cover.landmarks.map(landmark => landmark.count) == List.filled(90, 2)
+  expect cover.radius == 0
 }
