@@ -224,6 +224,14 @@ spec fn center_for(item: Int, centers: [Int], radius: Int, distance: fn(Int, Int
   centers.find_where(center => distance(item, center) <= radius) else centers.size
 }
 
+// An item's true length to itself is 0. A formula that's right to a third of a unit, and is never
+// negative, can't get it refused for being apart from itself.
+pub proof fn rough_length_to_itself_is_zero(item: Int, length: F64) {
+  require 0.0 <= length <= 1.0 / 3.0
+
+  claim whole_units(item, item, length) == 0
+}
+
 // If the float lengths among three items miss the triangle inequality by at most a unit, their
 // distances obey it.
 pub proof fn rounding_is_absorbed(a: Int, b: Int, c: Int, length: fn(Int, Int) -> F64) {

@@ -81,16 +81,19 @@ type Sixths = Int where 0 <= it <= 24
 type Spelling = Int where 0 <= it <= 2
 data Reading { sixths: Sixths, spelling: Spelling }
 
-// The length is 0 within a place. Any other is off by up to 0.3, in a way that spellings affect.
-fn rough_length(a: Reading, b: Reading, seed: u64) -> F64 {
-  if a.sixths == b.sixths { return 0.0 }
+// A formula's errors come from its seed. Some make none between readings at the same place.
+data Formula { seed: u64, is_exact_in_place: Bool }
+
+// The length is off by up to a third of a unit, in a way that spellings affect.
+fn rough_length(a: Reading, b: Reading, formula: Formula) -> F64 {
+  if formula.is_exact_in_place and a.sixths == b.sixths { return 0.0 }
   codes = [a, b].map(reading => 3 * reading.sixths + reading.spelling).sorted()
-  var rng = random.new(seed +% u64(100 * codes[0] + codes[1]))
-  (F64((a.sixths - b.sixths).abs()) / 6.0 + 0.6 * rng.float() - 0.3).abs()
+  var rng = random.new(formula.seed +% u64(100 * codes[0] + codes[1]))
+  (F64((a.sixths - b.sixths).abs()) / 6.0 + (2.0 * rng.float() - 1.0) / 3.0).abs()
 }
 
-fn roughly_apart(a: Reading, b: Reading, seed: u64) -> Int {
-  whole_units(a, b, rough_length(a, b, seed))
+fn roughly_apart(a: Reading, b: Reading, formula: Formula) -> Int {
+  whole_units(a, b, rough_length(a, b, formula))
 }
 
 type Limit = Int where 1 <= it <= 4
@@ -98,16 +101,19 @@ type Limit = Int where 1 <= it <= 4
 test "rough lengths give distances that a cover can rely on" (
   limit: Limit,
   readings: [Reading; 8],
-  seed: u64,
+  formula: Formula,
 ) {
-  var cover = Cover<Reading>.new(limit, roughly_apart(_, _, seed))
+  var cover = Cover<Reading>.new(limit, roughly_apart(_, _, formula))
   for reading in readings { _ = cover.add(reading) }
 
   for a in readings {
-    expect cover.landmarks.any(landmark => roughly_apart(a, landmark.item, seed) <= cover.radius)
+    expect roughly_apart(a, a, formula) == 0
+    expect cover.landmarks.any(landmark => roughly_apart(a, landmark.item, formula) <= cover.radius)
     for b in readings {
       for c in readings {
-        expect_triangle([(a, b), (b, c), (a, c)].map(((from, to)) => roughly_apart(from, to, seed)))
+        expect_triangle(
+          [(a, b), (b, c), (a, c)].map(((from, to)) => roughly_apart(from, to, formula))
+        )
       }
     }
   }
