@@ -11,7 +11,7 @@
 5. The radius is never more than 8 times the best that any choice of that many landmarks could have.
 6. An item that's refused changes nothing, and takes no number. A merge that's refused changes nothing.
 7. An item costs at most `limit + 1` distances, and a growth `limit * (limit + 1)` more. A merge of my own costs at most two. The radius grows at most 62 times. Between calls a cover holds at most `3 * limit + 1` items, and nothing that grows with the flow.
-8. If my float lengths are right to a third of a unit, and my formula treats items that are `==` alike, `whole_units` turns them into distances that obey the triangle inequality, or else refuses them.
+8. If my float lengths are never negative and are right to a third of a unit, and my formula treats items that are `==` alike, then by `whole_units` every item that equals itself is 0 from itself, and the distances that aren't refused obey the triangle inequality.
 9. With a distance that obeys the triangle inequality, every item that I file as in rule 3 is within its own landmark's reach.
 10. No reach is ever more than the radius.
 

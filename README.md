@@ -59,7 +59,7 @@ It's a named function that returns an Int, and may have stored arguments, as in 
 
 For a float length, pick a unit that's too small to matter, and call `whole_units` with the two items and the length between them. It adds less than 2 units, which absorbs an error of up to a third of a unit in each length, so that rounding doesn't break the triangle inequality. Errors grow with the length, so it only accepts lengths up to `max_length`, which is 2^48 units, or 281 million km in millimeters. Up to there, a formula that's right to 1 part in 10^15 is good enough, and a rougher one needs a larger unit. A length that's longer, negative or NaN becomes -1. If that's the distance to any landmark, `add` and `nearest` refuse the item, so leave out wild values: one that comes first is kept, and gets every ordinary item refused.
 
-Only items that are `==` can be 0 apart, and your formula has to treat those alike (0.0 and -0.0 are `==`, but `atan2` tells them apart). Any others are at least 1 apart, even in the same place, as bearings of 0 and 360 are. An item's length to itself has to be exactly 0, or `add` won't keep it, and a formula that ends in `acos` often misses that. You can pass just the part of each item that your formula reads, such as its coordinates.
+Only items that are `==` can be 0 apart, and your formula has to treat those alike (0.0 and -0.0 are `==`, but `atan2` tells them apart). Any others are at least 1 apart, even in the same place, as bearings of 0 and 360 are. An item's length to itself has to be from 0 to a third of a unit, or `add` won't keep it. So a formula that ends in `acos`, and can put a place 0.1 m from itself, will do for meters but not for millimeters. You can pass just the part of each item that your formula reads, such as its coordinates.
 
 ```stet
 import acme/landmarks { whole_units }
@@ -195,7 +195,7 @@ Some rules speak of *filing*. That means that you file each item under the landm
 
 **`whole_units`**
 - It accepts exactly the lengths from 0 to 2^48.
-- It gives 0 only if the items are equal and the length is exactly 0. It rounds any other length up and adds 1, even an item's length to itself.
+- It gives 0 just when the items are equal and the length is from 0 to a third of a unit. It rounds any other length up and adds 1, even an item's length to itself.
 - If it accepts the lengths among three items, and those miss the triangle inequality by at most a unit, their distances obey it. It's up to you that your formula is so accurate, and that it gives the same lengths for items that are `==`, such as 0.0 and -0.0.
 
 **Costs and panics**

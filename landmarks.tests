@@ -270,15 +270,17 @@ test "a merge's refusal says what was wrong" {
   expect "{BadMerge.negative_distance(-1)}" == "a distance can't be negative, but one was -1"
 }
 
-test "whole units round up and add one, except for a length of 0 between equal items" {
-  lengths = [0.0, -0.0, 1e-300, 1.0, 1.5]
-  expect lengths.map(length => whole_units("a", "a", length)) == [0, 0, 2, 2, 3]
-  expect lengths.map(length => whole_units("a", "b", length)) == [1, 1, 2, 2, 3]
+test "whole units round up and add one, except for up to a third of a unit between equal items" {
+  lengths = [0.0, -0.0, 1e-300, 0.1, 0.3, 0.4, 1.0, 1.5, 5.0]
+  expect lengths.map(length => whole_units("a", "a", length)) == [0, 0, 0, 0, 0, 2, 2, 3, 6]
+  expect lengths.map(length => whole_units("a", "b", length)) == [1, 1, 2, 2, 2, 2, 2, 3, 6]
+  expect whole_units("a", "a", 0.3333333333333333) == 0
+  expect whole_units("a", "a", 0.33333333333333337) == 2
   expect whole_units("a", "b", F64(max_length)) == (1 << 48) + 1
 }
 
 test "a length that can't be a distance is unmeasurable" {
-  length = each(F64(max_length) + 0.0625, -0.5, F64(max_distance), F64.infinity(), 0.0 / 0.0)
+  length = each(F64(max_length) + 0.0625, -0.5, -0.1, F64(max_distance), F64.infinity(), 0.0 / 0.0)
   expect whole_units("a", each("a", "b"), length) == unmeasurable
 }
 
