@@ -1,4 +1,5 @@
 import random
+import system { FakeStdin }
 
 test words_changed {
   "", ""                             => 0
@@ -75,5 +76,28 @@ test "a farthest example has its own distance, and can't send control characters
   expect describe(cover.landmarks[0]) == [
     "        4  a b c d",
     "           reach 4 words, farthest example 3 words away: a x y \u{fffd}[2J",
+  ]
+}
+
+// Runs the demo on these lines, and returns the lines that it prints.
+fn summary_of(lines: [List<u8>]) -> List<Text> {
+  earlier = Console.print.calls.size
+  with Stdin = FakeStdin.new(lines.flat_map(line => concat([line, "\n"]))) { expect main() == 0 }
+  Console.print.calls[earlier..].map(call => call.args.t)
+}
+
+test "words that differ only in bytes that aren't UTF-8 are different" {
+  letters: List<List<u8>> = [[0xFC], [0xF6], [0xFC], concat(["ü"]), concat([`\xFC`])]
+  expect summary_of(letters.map(letter => concat(["user M", letter, "ller in"]))) == [
+    `        2  user M\xFCller in`,
+    "           reach 0 words",
+    `        1  user M\xF6ller in`,
+    "           reach 0 words",
+    "        1  user Müller in",
+    "           reach 0 words",
+    `        1  user M\xFCller in`,
+    "           reach 0 words",
+    "Every message is within 0 words of one of those.",
+    "No 8 messages could do better than 0.",
   ]
 }
