@@ -101,3 +101,29 @@ test "words that differ only in bytes that aren't UTF-8 are different" {
     "No 8 messages could do better than 0.",
   ]
 }
+
+type LineByte = u8 where it != '\n'
+
+fn plain_words(line: [u8]) -> List<List<u8>> {
+  var words: List<List<u8>> = [[]]
+  for byte in line {
+    if byte is ' ' | '\t' | '\r' | 0x0C { words.push([]) } else { words[words.size - 1].push(byte) }
+  }
+
+  words.filter(word => not word.is_empty())
+}
+
+// The lines differ in at most a byte, so that whatever loses it on the way makes them the same.
+test "two lines are counted as one just when their words have the same bytes" (
+  before: [LineByte],
+  byte: LineByte,
+  after: [LineByte],
+) {
+  line = concat(["a", before, [byte], after])
+  others = List.filled_by(8, bit => byte ^ (1 << bit)).filter(other => other != '\n')
+  for middle in others.map(other => concat([[other]])) + [[], [byte], [byte, byte]] {
+    changed = concat(["a", before, middle, after])
+    count = if plain_words(line) == plain_words(changed) { 2 } else { 1 }
+    expect summary_of([line, changed])[0].starts_with("        {count}  a")
+  }
+}
