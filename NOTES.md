@@ -14,6 +14,7 @@
 8. If my float lengths are never negative and are right to a third of a unit, and my formula treats items that are `==` alike, then by `whole_units` every item that equals itself is 0 from itself, and the distances that aren't refused obey the triangle inequality.
 9. With a distance that obeys the triangle inequality, every item that I file as in rule 3 is within its own landmark's reach.
 10. No reach is ever more than the radius.
+11. In the messages demo, two lines are 0 apart only if they have the same words, byte for byte.
 
 ## Other rules
 - Accepted items are numbered 1, 2, 3 and so on. A landmark shows its item's number, which never changes. Looking up a number gives none if no landmark has it now.

@@ -157,6 +157,8 @@ A refused merge changes nothing, and its `BadMerge` says why:
 
 The first summarizes a million made-up locations. The second picks examples from the lines that you give it, such as a log's. Both show each landmark's reach and, where that isn't 0, its farthest example. Each takes about a second for a million items. Lines of many thousands of words are slower: comparing two takes time in proportion to their length times the number of words that differ.
 
+The messages demo splits a line into words at ASCII white space, and two words are the same only if their bytes are. A byte that isn't valid UTF-8 is part of a word, and is shown in the form `\xFC`.
+
 ## What's proved
 
 These hold for any flow, limit and distance function, with any merges of your own along the way. The prover checks them with Ints as the items, which can stand for any others. It checks the rules about a single `add` again for the demos' types.

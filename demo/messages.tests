@@ -16,8 +16,9 @@ fn message(words: [Word]) -> Text { words.map(word => word.name).join(" ") }
 
 test "changed words are a distance" (a: [Word], b: [Word], c: [Word]) {
   (first, second, third) = (message(a), message(b), message(c))
-  expect words_changed(first, second) == words_changed(second, first)
-  expect words_changed(first, third) <= words_changed(first, second) + words_changed(second, third)
+  expect words_changed(first.bytes, second.bytes) == words_changed(second.bytes, first.bytes)
+  expect words_changed(first.bytes, third.bytes)
+    <= words_changed(first.bytes, second.bytes) + words_changed(second.bytes, third.bytes)
 }
 
 // Fills in the cost from every start of one message to every start of the other.
@@ -47,13 +48,13 @@ test "changed words agree with a full table, however far the words drift" (
   source = runs[0] + runs[1] + runs[2]
   target = runs[3] + runs[1] + runs[4]
   texts = [source, target].map(words => words.map(word => "{word}").join(" "))
-  expect words_changed(texts[0], texts[1]) == changes_by_full_table(source, target)
+  expect words_changed(texts[0].bytes, texts[1].bytes) == changes_by_full_table(source, target)
 }
 
 test "one odd message stands out from many similar ones" {
-  var cover = Cover<Text>.new(8, words_changed)
+  var cover = Cover<List<u8>>.new(8, words_changed)
   for n in 0..1000 {
-    _ = cover.add("user {n} signed in")
+    _ = cover.add("user {n} signed in".bytes)
     if n == 500 { _ = cover.add("the disk is full") }
   }
 
@@ -68,9 +69,9 @@ test "one odd message stands out from many similar ones" {
 }
 
 test "a farthest example has its own distance, and can't send control characters to the terminal" {
-  var cover = Cover<Text>.new(2, words_changed)
+  var cover = Cover<List<u8>>.new(2, words_changed)
   for line in ["a b c d", "a b c", "a x y \u{1b}[2J", "a x y d", "1 2 3 4 5 6 7 8 9"] {
-    _ = cover.add(line)
+    _ = cover.add(line.bytes)
   }
 
   expect describe(cover.landmarks[0]) == [
@@ -100,6 +101,23 @@ test "words that differ only in bytes that aren't UTF-8 are different" {
     "Every message is within 0 words of one of those.",
     "No 8 messages could do better than 0.",
   ]
+}
+
+test "each byte that isn't UTF-8 is shown in hex, and the text around it stays" {
+  (cut_off, overlong, surrogate) =
+    ("€".bytes[..2], concat([[0xC0, 0x80]]), concat([[0xED, 0xA0, 0x80]]))
+  expect printable(concat([cut_off, "€", cut_off])) == `\xE2\x82€\xE2\x82`
+  expect printable(concat([overlong, " ", surrogate])) == `\xC0\x80 \xED\xA0\x80`
+  expect printable(concat(["\u{1b}", [0x9B], "\u{9b}"])) == "\u{fffd}\\x9B\u{fffd}"
+}
+
+test "valid text only has its control characters replaced" (text: Text) {
+  expect printable(text) == printf.replace_control_chars(text)
+}
+
+test "a farthest example's bytes are shown in hex too" {
+  expect summary_of(List.filled_by(9, n => concat(["user ", [u8(0xF0 + n)]])))[..2]
+    == [`        9  user \xF0`, `           reach 1 word, farthest example 1 word away: user \xF1`]
 }
 
 type LineByte = u8 where it != '\n'
