@@ -145,3 +145,75 @@ test "two lines are counted as one just when their words have the same bytes" (
     expect summary_of([line, changed])[0].starts_with("        {count}  a")
   }
 }
+
+const sample_log: [u8] = embed "sample.log"
+const warning = "           may stand for messages that share no word with it"
+
+fn sample_lines() -> List<List<u8>> { sample_log.trim_end().split('\n').map(line => copy line) }
+
+test "the sample log needs no warning" {
+  expect summary_of(sample_lines()) == [
+    "        6  user ann signed in from the office",
+    "           reach 2 words, farthest example 2 words away: user cy signed in from the airport",
+    "        8  GET /orders/17 returned 200 in 31 ms",
+    "           reach 2 words, farthest example 2 words away: GET /orders/18 returned 200 in 28 ms",
+    "        4  job 401 sent 12 emails",
+    "           reach 2 words, farthest example 2 words away: job 402 sent 9 emails",
+    "        1  the disk is full, so nothing was saved",
+    "           reach 0 words",
+    "        1  certificate expires in 3 days",
+    "           reach 0 words",
+    "Every message is within 4 words of one of those.",
+    "No 8 messages could do better than 1.",
+  ]
+}
+
+test "a landmark that hides a new kind of message has a warning" {
+  others: List<List<u8>> = [
+    "backup finished without errors at noon",
+    "cache was cleared by admin today",
+    "payment 77 declined by the bank",
+    "worker 3 restarted after a crash",
+  ]
+
+  panics = List.filled(1000, copy "KERNEL PANIC out of memory".bytes)
+  expect summary_of(sample_lines() + others + panics) == [
+    "        6  user ann signed in from the office",
+    "           reach 2 words, farthest example 2 words away: user cy signed in from the airport",
+    "        8  GET /orders/17 returned 200 in 31 ms",
+    "           reach 2 words, farthest example 2 words away: GET /orders/18 returned 200 in 28 ms",
+    "    1,005  job 401 sent 12 emails",
+    "           reach 5 words, farthest example 5 words away: certificate expires in 3 days",
+    warning,
+    "        1  the disk is full, so nothing was saved",
+    "           reach 0 words",
+    "        1  backup finished without errors at noon",
+    "           reach 0 words",
+    "        2  cache was cleared by admin today",
+    "           reach 5 words, farthest example 5 words away: payment 77 declined by the bank",
+    "        1  worker 3 restarted after a crash",
+    "           reach 0 words",
+    "Every message is within 8 words of one of those.",
+    "No 8 messages could do better than 3.",
+  ]
+}
+
+test "a line without spaces is one word, so any reach gets it a warning" {
+  logins = List.filled_by(1000, n => concat([`{"event":"login","user":`, "{n + 1}", `}`]))
+  expect summary_of(logins + [copy `{"level":"fatal"}`.bytes]) == [
+    `    1,001  {"event":"login","user":1}`,
+    `           reach 1 word, farthest example 1 word away: {"event":"login","user":2}`,
+    warning,
+    "Every message is within 1 word of one of those.",
+    "No 8 messages could do better than 1.",
+  ]
+}
+
+test "blank lines alone need no warning" {
+  expect summary_of(["", "", ""]) == [
+    "        3  ",
+    "           reach 0 words",
+    "Every message is within 0 words of one of those.",
+    "No 8 messages could do better than 0.",
+  ]
+}
