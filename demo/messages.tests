@@ -217,3 +217,34 @@ test "blank lines alone need no warning" {
     "No 8 messages could do better than 0.",
   ]
 }
+
+type Limit = Int where 1 <= it <= 8
+
+// Most lines are short and many share a word, but some are blank and some are very long.
+test "a landmark without the warning shares a word with every message under it" (
+  limit: Limit,
+  seed: u64,
+) {
+  var rng = random.new(seed), cover = Cover<List<u8>>.new(limit, words_changed)
+  var files = Map<Int, List<List<u8>>>()
+  for _ in 0..30 {
+    size = rng.below(if rng.below(20) == 0 { 300 } else { 6 })
+    line = List.filled_by(size, _ => "{rng.below(8)}").join(" ").into_bytes()
+    receipt = cover.add(line)
+    files.get_or_insert(receipt.landmark, []).push(line)
+    if receipt.outcome is :grew(merges) {
+      for merge in merges {
+        moved = files.swap_remove(merge.departing) else []
+        files[merge.heir].append(moved)
+      }
+    }
+
+    for landmark in cover.landmarks {
+      if describe(landmark).has(warning) { continue }
+      shown = plain_words(landmark.item)
+      for hidden in files[landmark.number].map(filed => plain_words(filed)) {
+        expect hidden.any(word => shown.has(word)) or (hidden.is_empty() and shown.is_empty())
+      }
+    }
+  }
+}
