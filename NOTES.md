@@ -15,6 +15,7 @@
 9. With a distance that obeys the triangle inequality, every item that I file as in rule 3 is within its own landmark's reach.
 10. No reach is ever more than the radius.
 11. In the messages demo, two lines are 0 apart only if they have the same words, byte for byte.
+12. In the messages demo, a landmark without the warning shares a word with every message that's counted under it, unless they're all blank.
 
 ## Other rules
 - Accepted items are numbered 1, 2, 3 and so on. A landmark shows its item's number, which never changes. Looking up a number gives none if no landmark has it now.

@@ -159,6 +159,8 @@ The first summarizes a million made-up locations. The second picks examples from
 
 The messages demo splits a line into words at ASCII white space, and two words are the same only if their bytes are. A byte that isn't valid UTF-8 is part of a word, and is shown in the form `\xFC`.
 
+**Eight examples can't always show every kind of message.** Once the radius is as long as the lines, a new kind can go unseen. And a line without spaces is one word, so any two different lines of compact JSON are 1 apart. So if a landmark's reach is above 0, and is at least its own number of words, it gets the warning `may stand for messages that share no word with it`. One without the warning shares a word with every message that's counted under it, unless they're all blank.
+
 ## What's proved
 
 These hold for any flow, limit and distance function, with any merges of your own along the way. The prover checks them with Ints as the items, which can stand for any others. It checks the rules about a single `add` again for the demos' types.

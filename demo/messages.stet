@@ -56,6 +56,11 @@ fn printable(line: [u8]) -> Text {
   }
 }
 
+// Two messages that share no word are as far apart as the longer one has words.
+fn may_hide_other_kinds(landmark: Landmark<List<u8>>) -> Bool {
+  landmark.reach > 0 and landmark.reach >= landmark.item.words().count()
+}
+
 fn describe(landmark: Landmark<List<u8>>) -> List<Text> {
   count = landmark.count.with_commas().pad_start(9)
   var detail = "           reach {in_words(landmark.reach)}"
@@ -64,7 +69,12 @@ fn describe(landmark: Landmark<List<u8>>) -> List<Text> {
     detail.add(", farthest example {in_words(landmark.farthest.distance)} away: {example}")
   }
 
-  ["{count}  {printable(landmark.item)}", detail]
+  var lines: List<Text> = ["{count}  {printable(landmark.item)}", detail]
+  if may_hide_other_kinds(landmark) {
+    lines.push("           may stand for messages that share no word with it")
+  }
+
+  lines
 }
 
 fn report(cover: Cover<List<u8>>) -> List<Text> {

@@ -77,6 +77,7 @@ test "a farthest example has its own distance, and can't send control characters
   expect describe(cover.landmarks[0]) == [
     "        4  a b c d",
     "           reach 4 words, farthest example 3 words away: a x y \u{fffd}[2J",
+    warning,
   ]
 }
 
