@@ -155,7 +155,7 @@ A refused merge changes nothing, and its `BadMerge` says why:
     stet build demo/places.stet -o tmp/places && tmp/places
     stet build demo/messages.stet -o tmp/messages && tmp/messages < demo/sample.log
 
-The first summarizes a million made-up locations. The second picks examples from the lines that you give it, such as a log's. Both show each landmark's reach and, where that isn't 0, its farthest example. Each takes about a second for a million items. Lines of many thousands of words are slower: comparing two takes time in proportion to their length times the number of words that differ.
+The first summarizes a million made-up locations. The second picks examples from the lines that you give it, such as a log's. Both show each landmark's reach and, where that isn't 0, its farthest example. Each takes about a second for a million items. Lines of many thousands of words are slower: comparing two takes time in proportion to their length times the number of words that differ. Such a line hardly slows the short ones after it, and adds about a second for a million of them.
 
 The messages demo splits a line into words at ASCII white space, and two words are the same only if their bytes are. A byte that isn't valid UTF-8 is part of a word, and is shown in the form `\xFC`.
 

@@ -1,7 +1,9 @@
 import random
 import system { FakeStdin }
 
-test words_changed {
+fn lines_apart(a: Str, b: Str) -> Int { words_changed(Message(a), Message(b)) }
+
+test lines_apart {
   "", ""                             => 0
   "", "disk full"                    => 2
   "disk  full", "disk full"          => 0
@@ -10,15 +12,14 @@ test words_changed {
   "the disk is full", "disk full"    => 2
 }
 
-type Word = red | green | blue
+type Color = red | green | blue
 
-fn message(words: [Word]) -> Text { words.map(word => word.name).join(" ") }
+fn message(words: [Color]) -> Message { Message(words.map(word => word.name).join(" ")) }
 
-test "changed words are a distance" (a: [Word], b: [Word], c: [Word]) {
+test "changed words are a distance" (a: [Color], b: [Color], c: [Color]) {
   (first, second, third) = (message(a), message(b), message(c))
-  expect words_changed(first.bytes, second.bytes) == words_changed(second.bytes, first.bytes)
-  expect words_changed(first.bytes, third.bytes)
-    <= words_changed(first.bytes, second.bytes) + words_changed(second.bytes, third.bytes)
+  expect words_changed(first, second) == words_changed(second, first)
+  expect words_changed(first, third) <= words_changed(first, second) + words_changed(second, third)
 }
 
 // Fills in the cost from every start of one message to every start of the other.
@@ -34,6 +35,13 @@ fn changes_by_full_table(source: [Int], target: [Int]) -> Int {
   costs[source.size][target.size]
 }
 
+fn expect_as_full_table(source: [Int], target: [Int]) {
+  texts = [source, target].map(words => words.map(word => "{word}").join(" "))
+  changes = changes_by_full_table(source, target)
+  expect lines_apart(texts[0], texts[1]) == changes
+  expect lines_apart(texts[1], texts[0]) == changes
+}
+
 type RunSize = Int where 0 <= it <= 70
 
 // The shared words drift as far as the runs around them differ, which can be past the first tries.
@@ -45,17 +53,52 @@ test "changed words agree with a full table, however far the words drift" (
   var rng = random.new(seed)
   runs =
     sizes.map(size => List.filled_by(size, _ => rng.below(if has_few_words { 3 } else { 999 })))
-  source = runs[0] + runs[1] + runs[2]
-  target = runs[3] + runs[1] + runs[4]
-  texts = [source, target].map(words => words.map(word => "{word}").join(" "))
-  expect words_changed(texts[0].bytes, texts[1].bytes) == changes_by_full_table(source, target)
+  expect_as_full_table(runs[0] + runs[1] + runs[2], runs[3] + runs[1] + runs[4])
+}
+
+// The shared words come in clumps, often at an end, where keeping one leaves no room to replace
+// its neighbors.
+test "changed words agree with a full table between a short line and a long one" (seed: u64) {
+  var rng = random.new(seed)
+  for _ in 0..10 {
+    kinds = 1 + rng.below(12)
+    short = List.filled_by(rng.below(25), _ => rng.below(kinds + 2))
+    var long = List.filled(max_short_words + rng.below(40), -1)
+    for _ in 0..rng.below(8) {
+      start = rng.below(long.size + 10) - 10
+      for at in max(start, 0)..min(start + rng.below(20), long.size) { long[at] = rng.below(kinds) }
+    }
+
+    expect_as_full_table(short, long)
+  }
+}
+
+test "a line of 10,000 words has exact distances to short ones" {
+  long = List.filled_by(10_000, n => "{n + 1}").join(" ")
+  for (short, changes) in [
+    ("5 3 7 x", 9_998),
+    ("5 x 6", 9_999),
+    ("10000 1", 10_000),
+    ("", 10_000),
+  ] {
+    expect lines_apart(long, short) == changes
+    expect lines_apart(short, long) == changes
+  }
+}
+
+test "words that have the same hash are still different" {
+  (one, other) = ("user33130", "user131969")
+  expect Message(one).words[0].hash == Message(other).words[0].hash
+  expect lines_apart(one, other) == 1
+  expect lines_apart(one, "{other} ".repeat(100)) == 100
+  expect lines_apart(one, "{other} ".repeat(99) + one) == 99
 }
 
 test "one odd message stands out from many similar ones" {
-  var cover = Cover<List<u8>>.new(8, words_changed)
+  var cover = Cover<Message>.new(8, words_changed)
   for n in 0..1000 {
-    _ = cover.add("user {n} signed in".bytes)
-    if n == 500 { _ = cover.add("the disk is full") }
+    _ = cover.add(Message("user {n} signed in"))
+    if n == 500 { _ = cover.add(Message("the disk is full")) }
   }
 
   expect report(cover) == [
@@ -69,9 +112,9 @@ test "one odd message stands out from many similar ones" {
 }
 
 test "a farthest example has its own distance, and can't send control characters to the terminal" {
-  var cover = Cover<List<u8>>.new(2, words_changed)
+  var cover = Cover<Message>.new(2, words_changed)
   for line in ["a b c d", "a b c", "a x y \u{1b}[2J", "a x y d", "1 2 3 4 5 6 7 8 9"] {
-    _ = cover.add(line.bytes)
+    _ = cover.add(Message(line))
   }
 
   expect describe(cover.landmarks[0]) == [
@@ -226,12 +269,12 @@ test "a landmark without the warning shares a word with every message under it" 
   limit: Limit,
   seed: u64,
 ) {
-  var rng = random.new(seed), cover = Cover<List<u8>>.new(limit, words_changed)
+  var rng = random.new(seed), cover = Cover<Message>.new(limit, words_changed)
   var files = Map<Int, List<List<u8>>>()
   for _ in 0..30 {
     size = rng.below(if rng.below(20) == 0 { 300 } else { 6 })
     line = List.filled_by(size, _ => "{rng.below(8)}").join(" ").into_bytes()
-    receipt = cover.add(line)
+    receipt = cover.add(Message(line))
     files.get_or_insert(receipt.landmark, []).push(line)
     if receipt.outcome is :grew(merges) {
       for merge in merges {
@@ -242,7 +285,7 @@ test "a landmark without the warning shares a word with every message under it" 
 
     for landmark in cover.landmarks {
       if describe(landmark).has(warning) { continue }
-      shown = plain_words(landmark.item)
+      shown = plain_words(landmark.item.line)
       for hidden in files[landmark.number].map(filed => plain_words(filed)) {
         expect hidden.any(word => shown.has(word)) or (hidden.is_empty() and shown.is_empty())
       }
