@@ -202,6 +202,10 @@ Some rules speak of *filing*. That means that you file each item under the landm
 - It gives 0 just when the items are equal and the length is from 0 to a third of a unit. It rounds any other length up and adds 1, even an item's length to itself.
 - If it accepts the lengths among three items, and those miss the triangle inequality by at most a unit, their distances obey it. It's up to you that your formula is so accurate, and that it gives the same lengths for items that are `==`, such as 0.0 and -0.0.
 
+**The messages demo**
+- Two lines are 0 apart only if they have the same words, byte for byte.
+- If the demo decides that a landmark needs no warning, it shares a word with every message within its reach, unless both are blank. That the messages counted under it are within its reach needs the triangle inequality, which is only tested.
+
 **Costs and panics**
 - The costs under "Using it" hold: the number of distances for an item, a growth and your own merge, the number of growths, and the number of items held.
 - No index or arithmetic in the package can fail. Its one `panic`, which `stet add` mentions, is reached only by a cover's 2^63rd item. Your distance function's own panics aren't covered.
@@ -210,10 +214,10 @@ Some rules speak of *filing*. That means that you file each item under the landm
 
 - That in a growth a merged landmark's heir is the nearest older survivor, and just which landmarks survive. Also that a growth's merge raises a reach just as NOTES.md says and picks the farthest candidate as the example, and that the lowest number wins any tie for that. Generated flows are compared with a slow model that remembers every item. They have refused items among the good ones, merges of the user's own, limits up to 40 (150 in a fixed flow), and distances up to 2^60 and past it.
 - That no distance is measured without the helper whose calls the proof of the costs counts. A script counts the real calls on a flow whose growth compares every pair, and for a user's merges.
-- That the `hypot` example is accurate enough for `whole_units`, on points in a row at every scale.
+- That the `hypot` example is accurate enough for `whole_units`, on points in a row at every scale, and that the law of cosines in meters gets none of 90 places refused.
 - That `whole_units` leaves every accepted item within a landmark's reach, and measures every farthest example, when some are over 2^48 apart. Those have no distance, so the proofs about covering don't apply. After you merge into a newer heir, a later growth may pass over a candidate that it can't measure.
 - Which `BadDistance` or `BadMerge` a refusal gives, and that `lower_bound()` is exactly half the gap, rounded up.
-- That the demos' distances obey the triangle inequality, and that the messages demo counts changed words correctly, and quickly for long lines that are similar. Also what the demos print for a landmark.
+- That the demos' distances obey the triangle inequality, and that the messages demo counts changed words correctly, and quickly for long lines that are similar and for short lines after a long one. Also that it measures each line's bytes as it read them, and what the demos print for a landmark, the warning included.
 - That the examples above work in a new program, what `stet add` says of the package, and that the program's release doesn't have to prove these claims again.
 
 The limit has to be at least 1, which is checked at run time where your program doesn't prove it.

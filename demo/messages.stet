@@ -20,6 +20,8 @@ data Message {
 const max_short_words = 64
 
 fn Message.new(line: [u8]) -> Message {
+  claim result.line == line and result.words.map(word => word.bytes) == line.words().remaining()
+
   words = line.words().map(bytes => Word { hash: xxh.xxh32(bytes), bytes })
   if words.size <= max_short_words { return Message { line, words, index: none } }
 
@@ -30,6 +32,9 @@ fn Message.new(line: [u8]) -> Message {
 
 // The fewest words that have to be added, removed or replaced to turn one message into the other.
 fn words_changed(a: Message, b: Message) -> Int {
+  claim if result == 0 { a.words == b.words }
+  claim if share_no_word(a.words, b.words) { result >= max(a.words.size, b.words.size) }
+
   changes_by_lookup(a.words, b)
     else changes_by_lookup(b.words, a)
     else changes_by_table(a.words, b.words)
@@ -38,6 +43,11 @@ fn words_changed(a: Message, b: Message) -> Int {
 // The work grows with the square of the short message's length, and hardly with the long one's.
 // Returns none unless `long` is long enough for that to pay.
 fn changes_by_lookup(short: [Word], long: Message) -> Int? {
+  claim if result == 0 { short == long.words }
+  claim if result is some(changes) and share_no_word(short, long.words) {
+    changes >= long.words.size >= short.size
+  }
+
   index = try long.index
   if long.words.size < 4 * short.size { return none }
 
@@ -48,10 +58,20 @@ fn changes_by_lookup(short: [Word], long: Message) -> Int? {
   var needed = List.filled(2 * short.size + 1, too_many)
   needed[0] = 0
   for words_read, word in short {
+    invariant if share_no_word(short, long.words) {
+      every more in words_read + 1..needed.size { needed[more] == too_many }
+    }
+
     start = index.partition_point(at => long.words[at].hash < word.hash)
     end = index.partition_point(at => long.words[at].hash <= word.hash)
     same_hash = index[start..end]
     for saved in reverse 0..2 * words_read + 1 {
+      invariant if share_no_word(short, long.words) {
+        every more in words_read + 1..needed.size {
+          needed[more] == too_many or (more == words_read + 1 and saved < more)
+        }
+      }
+
       used = needed[saved]
       needed[saved + 1] = min(needed[saved + 1], used + 1)
       unused = same_hash[same_hash.partition_point(at => at < used)..]
@@ -67,6 +87,9 @@ fn changes_by_lookup(short: [Word], long: Message) -> Int? {
 
 // The work grows with their length times the answer, so long messages are quick if they're similar.
 fn changes_by_table(source: [Word], target: [Word]) -> Int {
+  claim if result == 0 { source == target }
+  claim if share_no_word(source, target) { result >= max(source.size, target.size) }
+
   // Most messages are short enough for the first try to consider every way.
   var drift = (source.size - target.size).abs() + 16
   loop {
@@ -82,13 +105,35 @@ fn changes_by_table(source: [Word], target: [Word]) -> Int {
 fn changes_within(source: [Word], target: [Word], drift: Int) -> Int {
   require drift >= (source.size - target.size).abs()
 
+  claim if result == 0 { source == target }
+  claim if share_no_word(source, target) { result >= max(source.size, target.size) }
+
   // Entry n is the cost of turning the words that have been read into the target's first n.
   var costs = List.filled_by(target.size + 1, n => n)
   for words_read, word in source {
+    invariant every n in max(words_read - drift, 0)..costs.size {
+      is_high_enough(costs[n], source, words_read, target, n)
+    }
+
+    invariant every n in words_read + drift + 1..costs.size { costs[n] == n }
+
     first = max(words_read - drift, 0)
     var diagonal = costs[first]
     costs[first] = words_read + 1
     for at in first..min(words_read + drift + 1, target.size) {
+      invariant is_high_enough(diagonal, source, words_read, target, at)
+      invariant every n in first..costs.size {
+        is_high_enough(
+          costs[n],
+          source,
+          if n <= at { words_read + 1 } else { words_read },
+          target,
+          n,
+        )
+      }
+
+      invariant every n in words_read + drift + 2..costs.size { costs[n] == n }
+
       replacing = diagonal + if word == target[at] { 0 } else { 1 }
       diagonal = costs[at + 1]
       costs[at + 1] = min(replacing, min(costs[at], diagonal) + 1)
@@ -96,6 +141,20 @@ fn changes_within(source: [Word], target: [Word], drift: Int) -> Int {
   }
 
   costs[target.size]
+}
+
+spec fn share_no_word(a: [Word], b: [Word]) -> Bool {
+  every one in a {
+    every other in b { one != other }
+  }
+}
+
+// Whether this cost of turning the source's first `from` words into the target's first `to` is 0
+// only if they're the same, and counts every word of the longer if the messages share none.
+spec fn is_high_enough(cost: Int, source: [Word], from: Int, target: [Word], to: Int) -> Bool {
+  cost >= 0
+    and (cost > 0 or (from == to and every at in 0..from { source.get(at) == target.get(at) }))
+    and (cost >= max(from, to) or not share_no_word(source, target))
 }
 
 fn in_words(distance: Int) -> Text { distance.with_noun("word", "words") }
@@ -115,6 +174,16 @@ fn printable(line: [u8]) -> Text {
 // Two messages that share no word are as far apart as the longer one has words.
 fn may_hide_other_kinds(landmark: Landmark<Message>) -> Bool {
   landmark.reach > 0 and landmark.reach >= landmark.item.words.size
+}
+
+// Any message within the reach of a landmark that has no warning shares a word with it, unless both
+// are blank.
+pub proof fn nothing_is_hidden_silently(landmark: Landmark<Message>, message: Message) {
+  require not may_hide_other_kinds(landmark)
+  require words_changed(message, landmark.item) <= landmark.reach
+
+  claim not share_no_word(message.words, landmark.item.words)
+    or (message.words.is_empty() and landmark.item.words.is_empty())
 }
 
 fn describe(landmark: Landmark<Message>) -> List<Text> {
