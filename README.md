@@ -59,7 +59,9 @@ It's a named function that returns an Int, and may have stored arguments, as in 
 
 For a float length, pick a unit that's too small to matter, and call `whole_units` with the two items and the length between them. It adds less than 2 units, which absorbs an error of up to a third of a unit in each length, so that rounding doesn't break the triangle inequality. Errors grow with the length, so it only accepts lengths up to `max_length`, which is 2^48 units, or 281 million km in millimeters. Up to there, a formula that's right to 1 part in 10^15 is good enough, and a rougher one needs a larger unit. A length that's longer, negative or NaN becomes -1. If that's the distance to any landmark, `add` and `nearest` refuse the item, so leave out wild values: one that comes first is kept, and gets every ordinary item refused.
 
-Only items that are `==` can be 0 apart, and your formula has to treat those alike (0.0 and -0.0 are `==`, but `atan2` tells them apart). Any others are at least 1 apart, even in the same place, as bearings of 0 and 360 are. An item's length to itself has to be from 0 to a third of a unit, or `add` won't keep it. So a formula that ends in `acos`, and can put a place 0.1 m from itself, will do for meters but not for millimeters. You can pass just the part of each item that your formula reads, such as its coordinates.
+Only items that are `==` can be 0 apart, and your formula has to treat those alike (0.0 and -0.0 are `==`, but `atan2` tells them apart). Any others are at least 1 apart, even in the same place, as bearings of 0 and 360 are. An item's length to itself has to be from 0 to a third of a unit, or `add` won't keep it. So a formula that ends in `acos`, and can put a place 0.1 m from itself, will do for meters but not for millimeters.
+
+**An item that holds a NaN isn't equal to itself, so pass only the part that your formula reads,** such as its coordinates or its temperature. Otherwise a NaN in any other field keeps the item from being 0 from itself, and `add` won't keep it.
 
 ```stet
 import acme/landmarks { whole_units }

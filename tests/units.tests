@@ -214,3 +214,23 @@ test "places are kept and found again, though their formula puts some a little w
   expect cover.landmarks.map(landmark => landmark.count) == List.filled(90, 2)
   expect cover.radius == 0
 }
+
+data Weather { degrees: F64, humidity: F64 }
+
+fn degrees_apart(a: Weather, b: Weather, passes_whole: Bool) -> Int {
+  length = (a.degrees - b.degrees).abs()
+  if passes_whole { whole_units(a, b, length) } else { whole_units(a.degrees, b.degrees, length) }
+}
+
+test "an item that holds a NaN is kept only if the NaN isn't passed to whole_units" {
+  passes_whole = each(false, true)
+  var cover = Cover<Weather>.new(3, degrees_apart(_, _, passes_whole))
+  expect cover.add(Weather { degrees: 20.0, humidity: 0.5 }).outcome == :kept
+
+  hot = Weather { degrees: 90.0, humidity: 0.0 / 0.0 }
+  if passes_whole {
+    expect cover.add(hot) fails :not_zero_to_itself(1)
+  } else {
+    expect cover.add(hot).outcome == :kept
+  }
+}
