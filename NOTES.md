@@ -1,7 +1,7 @@
 # Notes
 
 ## Open questions about the spec
-- Should I be able to merge two landmarks that are too far apart for the radius? My own merge leaves the radius as it is, so for now it's refused if the distance between the two plus the departing landmark's reach is more than the radius. Allowing it would break rule 10, and often rule 1, and growing the radius for it would break rules 4 and 5. This rules out many merges: all of them while the radius is 0, and any with a landmark that was kept since the last growth.
+None.
 
 ## Rules that must always hold
 1. Every item that I've ever added is within the reported radius of some landmark.
@@ -13,7 +13,7 @@
 7. An item costs at most `limit + 1` distances, and a growth `limit * (limit + 1)` more. A merge of my own costs at most two. The radius grows at most 62 times. Between calls a cover holds at most `3 * limit + 1` items, and nothing that grows with the flow.
 8. If my float lengths are never negative and are right to a third of a unit, and my formula treats items that are `==` alike, then by `whole_units` every item that equals itself is 0 from itself, and the distances that aren't refused obey the triangle inequality.
 9. With a distance that obeys the triangle inequality, every item that I file as in rule 3 is within its own landmark's reach.
-10. No reach is ever more than the radius.
+10. No reach is ever more than the radius. My own merge is refused if it would take the heir's reach past the radius.
 11. In the messages demo, two lines are 0 apart only if they have the same words, byte for byte.
 12. In the messages demo, a landmark without the warning shares a word with every message that's counted under it, unless they're all blank.
 
