@@ -111,12 +111,6 @@ fn changes_within(source: [Word], target: [Word], drift: Int) -> Int {
   // Entry n is the cost of turning the words that have been read into the target's first n.
   var costs = List.filled_by(target.size + 1, n => n)
   for words_read, word in source {
-    invariant every n in max(words_read - drift, 0)..costs.size {
-      is_high_enough(costs[n], source, words_read, target, n)
-    }
-
-    invariant every n in words_read + drift + 1..costs.size { costs[n] == n }
-
     first = max(words_read - drift, 0)
     var diagonal = costs[first]
     costs[first] = words_read + 1
@@ -131,8 +125,6 @@ fn changes_within(source: [Word], target: [Word], drift: Int) -> Int {
           n,
         )
       }
-
-      invariant every n in words_read + drift + 2..costs.size { costs[n] == n }
 
       replacing = diagonal + if word == target[at] { 0 } else { 1 }
       diagonal = costs[at + 1]
