@@ -36,3 +36,4 @@ None.
 - After I merge into a newer heir, an item may end up under a landmark that's too far from it for a float length. It's still within that landmark's reach. A later growth passes over a farthest example that it can't measure to the heir.
 - Different items that are 0 apart count as repeats of the first.
 - The result depends on the order of the items, and is always the same for the same order.
+- The messages demo drops a UTF-8 byte-order mark at the very start of its input, so that isn't part of the first line's first word.
