@@ -12,7 +12,7 @@ data Word { hash: u32, bytes: List<u8> }
 // A line is split only once, since a landmark is measured against every later message.
 data Message {
   line: List<u8>,
-  words: List<Word>,
+  words: Frozen<List<Word>>,  // These are shared, since a growth copies each landmark a few times.
   index: List<Int>?,  // If it's long, its words' positions, sorted by hash and then by position.
 }
 
@@ -22,7 +22,7 @@ const max_short_words = 64
 fn Message.new(line: [u8]) -> Message {
   claim result.line == line and result.words.map(word => word.bytes) == line.words().remaining()
 
-  words = line.words().map(bytes => Word { hash: xxh.xxh32(bytes), bytes })
+  words = Frozen.of(line.words().map(bytes => Word { hash: xxh.xxh32(bytes), bytes }))
   if words.size <= max_short_words { return Message { line, words, index: none } }
 
   var index = List.filled_by(words.size, at => at)
