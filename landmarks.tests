@@ -25,6 +25,19 @@ test "a new item is kept, and a repeat is counted" {
   expect cover.radius == 0 and cover.seen == 3
 }
 
+fn letters_apart(a: Text, b: Text) -> Int { (a.size - b.size).abs() }
+
+test "different items that are 0 apart count as repeats of the first" {
+  var cover = Cover<Text>.new(2, letters_apart), homes = List<Int>()
+  for word in ["cat", "dog", "horse", "cow"] { homes.push(cover.add(word).landmark) }
+  expect homes == [1, 1, 3, 1]
+
+  itself = Example<Text> { item: "cat", number: 1, distance: 0 }
+  expect cover.landmarks[0]
+    == Landmark { item: "cat", number: 1, count: 3, reach: 0, farthest: itself }
+  expect cover.radius == 0 and cover.witnesses is none
+}
+
 test "a landmark keeps its item's number through growths, and is found by it" {
   cover = cover_of(3, [20, 21, 20, 23, 90, 22, -40, 19])
   expect cover.landmarks.map(landmark => (landmark.item, landmark.number))
@@ -68,6 +81,13 @@ test "the nearest landmark is found, and the oldest wins a tie" {
   expect cover.nearest(12) == Nearest { index: 1, distance: 2 }
   expect cover.nearest(15) == Nearest { index: 1, distance: 5 }
   expect cover.nearest(25) == Nearest { index: 0, distance: 5 }
+}
+
+test "the nearest landmark is found even outside the radius, and asking takes no number" {
+  var cover = cover_of(2, [0, 4, 100])
+  expect cover.radius == 4 and cover.nearest(60) == Nearest { index: 1, distance: 40 }
+  receipt = cover.add(101)
+  expect receipt.number == 4 and receipt.landmark == 3
 }
 
 test "the first radius is the distance between the closest two items" {
@@ -118,6 +138,22 @@ test "a merged landmark's count goes to the nearest older survivor, and not the 
   var cover = cover_of(4, [0, 10, 500, 1000, 1030])
   expect cover.add(1018).outcome is :grew(_)
   expect cover.radius == 40 and cover.pairs() == [(0, 2), (500, 1), (1000, 1), (1030, 2)]
+}
+
+test "the older of two equally near survivors is the heir" {
+  var cover = cover_of(2, [0, 20])
+  receipt = cover.add(10)
+  expect receipt.outcome == :grew([Merge { departing: 3, heir: 1, count: 1, distance: 10 }])
+  expect receipt.landmark == 1
+  expect cover.pairs() == [(0, 2), (20, 1)] and cover.landmarks[1].reach == 0
+}
+
+test "the same items in another order can leave other landmarks" {
+  (rising, middle_first) = (cover_of(2, [0, 10, 20]), cover_of(2, [10, 0, 20]))
+  expect rising.pairs() == [(0, 2), (20, 1)]
+  expect middle_first.pairs() == [(10, 3)] and middle_first.landmarks[0].reach == 10
+  expect middle_first.examples() == [(0, 2, 10)]
+  for cover in [rising, middle_first] { expect cover.radius == 10 and cover.lower_bound() == 5 }
 }
 
 test "a single landmark stands for everything" {

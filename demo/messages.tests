@@ -124,11 +124,40 @@ test "a farthest example has its own distance, and can't send control characters
   ]
 }
 
-// Runs the demo on these lines, and returns the lines that it prints.
-fn summary_of(lines: [List<u8>]) -> List<Text> {
+// Runs the demo on this input, and returns the lines that it prints.
+fn summary_of_input(input: [u8]) -> List<Text> {
   earlier = Console.print.calls.size
-  with Stdin = FakeStdin.new(lines.flat_map(line => concat([line, "\n"]))) { expect main() == 0 }
+  with Stdin = FakeStdin.new(input) { expect main() == 0 }
   Console.print.calls[earlier..].map(call => call.args.t)
+}
+
+fn summary_of(lines: [List<u8>]) -> List<Text> {
+  summary_of_input(lines.flat_map(line => concat([line, "\n"])))
+}
+
+test "no input gives just the two closing lines" {
+  expect summary_of_input("")
+    == ["Every message is within 0 words of one of those.", "No 8 messages could do better than 0."]
+}
+
+test "line endings and the spaces around words don't tell messages apart" {
+  expect summary_of_input("disk full\r\ndisk\tfull\r\n  disk full") == [
+    "        3  disk full",
+    "           reach 0 words",
+    "Every message is within 0 words of one of those.",
+    "No 8 messages could do better than 0.",
+  ]
+}
+
+test "a byte-order mark is dropped only at the very start of the input" {
+  expect summary_of(["\u{feff}disk full", "disk full", "\u{feff}disk full"]) == [
+    "        2  disk full",
+    "           reach 0 words",
+    "        1  \u{feff}disk full",
+    "           reach 0 words",
+    "Every message is within 0 words of one of those.",
+    "No 8 messages could do better than 0.",
+  ]
 }
 
 test "words that differ only in bytes that aren't UTF-8 are different" {

@@ -25,6 +25,20 @@ test "a landmark shows its reach, and its farthest example unless the reach is 0
   ]
 }
 
+test "the demo prints seven landmarks for its million places, and how tight the radius is" {
+  expect main() == 0
+  printed = Console.print.calls.map(call => call.args.t)
+
+  // Each landmark takes two lines.
+  expect printed[2 * 6..] == [
+    "        1  Svalbard (78.20, 15.60)",
+    "           reach 0 km",
+    "All 1,000,000 places are within 299 km of one of those.",
+    "11 of the places are at least 88 km from each other,",
+    "so no 10 landmarks could do better than 44 km.",
+  ]
+}
+
 // Places along a meridian leave the inequality no slack, and the formula is at its roughest from
 // one pole to the other.
 test "distances obey the triangle inequality from pole to pole" (seed: u64) {
