@@ -5,7 +5,9 @@ pub module
 // The guards are proved without the long claims, so that an importer's release needn't prove those.
 must only panic explicitly
 
-part merging, proofs/handover
+part merging
+part spec/distances, spec/changes, spec/handover
+part proofs/handover
 
 // The farthest that an item may be from its nearest landmark. The radius stays under 4 times this,
 // so it fits in an Int.
@@ -414,275 +416,4 @@ pub fn whole_units<Item: Equal>(a: Item, b: Item, length: F64) -> Int {
 
 proof fn ceil_stays_in_range(length: F64) {
   claim if 0.0 < length <= F64(max_length) { 1.0 <= length.ceil() <= F64(max_length) }
-}
-
-// The claims above are written in terms of these definitions, which are never compiled. They take a
-// Cover's fields, since an importer's proof mistakes a spec method that measures for a recursion.
-
-// Whether the item is within the radius of some landmark.
-pub spec fn covers<Item: Owned + Copy>(
-  landmarks: [Landmark<Item>],
-  radius: Int,
-  item: Item,
-  distance: fn(Item, Item) -> Int,
-) -> Bool {
-  any landmark in landmarks { distance(item, landmark.item) <= radius }
-}
-
-// Whether the item is within some landmark's own reach.
-pub spec fn reaches<Item: Owned + Copy>(
-  landmarks: [Landmark<Item>],
-  item: Item,
-  distance: fn(Item, Item) -> Int,
-) -> Bool {
-  any landmark in landmarks { distance(item, landmark.item) <= landmark.reach }
-}
-
-pub spec fn obeys_triangle_inequality<Item: Owned + Copy>(distance: fn(Item, Item) -> Int) -> Bool {
-  every a: Item {
-    every b: Item {
-      every c: Item { distance(a, c) <= distance(a, b) + distance(b, c) }
-    }
-  }
-}
-
-// Whether the item is 0 from itself, and its distance to each landmark is in range.
-pub spec fn can_measure<Item: Owned + Copy>(
-  landmarks: [Landmark<Item>],
-  item: Item,
-  distance: fn(Item, Item) -> Int,
-) -> Bool {
-  distance(item, item) == 0
-    and every landmark in landmarks { 0 <= distance(item, landmark.item) <= max_distance }
-}
-
-// Whether `found` gives a landmark and the item's distance to it, and it's the oldest of the
-// nearest.
-pub spec fn is_nearest<Item: Owned + Copy>(
-  found: Nearest,
-  landmarks: [Landmark<Item>],
-  item: Item,
-  distance: fn(Item, Item) -> Int,
-) -> Bool {
-  found.index < landmarks.size
-    and found.distance == distance(item, landmarks[found.index].item)
-    and every landmark in landmarks { found.distance <= distance(item, landmark.item) }
-    and every older in 0..found.index { found.distance < distance(item, landmarks[older].item) }
-}
-
-pub spec fn has_item<Item: Owned + Copy>(landmarks: [Landmark<Item>], item: Item) -> Bool {
-  any landmark in landmarks { identical(landmark.item, item) }
-}
-
-// Whether `radius` is `start` doubled some number of times.
-pub spec fn is_doubled_from(radius: Int, start: Int) -> Bool {
-  decreases max(radius, 0)
-
-  radius == start or (radius > 0 and radius % 2 == 0 and is_doubled_from(radius / 2, start))
-}
-
-pub spec fn has_exact_example<Item: Owned + Copy>(
-  landmark: Landmark<Item>,
-  distance: fn(Item, Item) -> Int,
-) -> Bool {
-  landmark.farthest.distance == distance(landmark.farthest.item, landmark.item)
-}
-
-// Whether the landmark's farthest example is this item, with this number.
-pub spec fn shows<Item: Owned + Copy>(landmark: Landmark<Item>, item: Item, number: Int) -> Bool {
-  identical(landmark.farthest.item, item) and landmark.farthest.number == number
-}
-
-// Whether `after` is `before` with one more item counted under it, which is `apart` from it.
-pub spec fn has_counted<Item: Owned + Copy>(
-  before: Landmark<Item>,
-  after: Landmark<Item>,
-  item: Item,
-  number: Int,
-  apart: Int,
-) -> Bool {
-  identical(after.item, before.item)
-    and after.number == before.number
-    and after.count == before.count + 1
-    and after.reach == max(before.reach, apart)
-    and after.farthest.distance == max(before.farthest.distance, apart)
-    and (shows(after, item, number) or identical(after.farthest, before.farthest))
-}
-
-// Whether they're two different landmarks, `leaving` and its farthest example can be measured to
-// `heir`, and all that `leaving` reaches is then within the radius.
-pub spec fn can_merge<Item: Owned + Copy>(
-  leaving: Landmark<Item>,
-  heir: Landmark<Item>,
-  radius: Int,
-  distance: fn(Item, Item) -> Int,
-) -> Bool {
-  leaving.number != heir.number
-    and 0 <= distance(leaving.item, heir.item) <= radius - leaving.reach
-    and 0 <= distance(leaving.farthest.item, heir.item)
-}
-
-// Whether `after` is `before` with `leaving` merged into it.
-pub spec fn has_absorbed<Item: Owned + Copy>(
-  before: Landmark<Item>,
-  after: Landmark<Item>,
-  leaving: Landmark<Item>,
-  distance: fn(Item, Item) -> Int,
-) -> Bool {
-  apart = distance(leaving.item, before.item)
-  example_apart = distance(leaving.farthest.item, before.item)
-  identical(after.item, before.item)
-    and after.number == before.number
-    and after.count == before.count + leaving.count
-    and after.reach == max(before.reach, apart + leaving.reach)
-    and (identical(after.farthest, before.farthest) or shows_either(after, leaving))
-    and is_unbeaten(after.farthest, before.farthest.number, before.farthest.distance)
-    and is_unbeaten(after.farthest, leaving.number, apart)
-    and is_unbeaten(after.farthest, leaving.farthest.number, example_apart)
-}
-
-// Whether the candidate with this number is no farther than the example, and no older if it ties.
-pub spec fn is_unbeaten<Item: Owned + Copy>(
-  example: Example<Item>,
-  number: Int,
-  apart: Int,
-) -> Bool {
-  apart < example.distance or (apart == example.distance and number >= example.number)
-}
-
-// Where a file that's under this landmark's number ends up, if it's moved as each merge says.
-pub spec fn home_after(number: Int, merges: [Merge]) -> Int {
-  claim result == number or any merge in merges { merge.departing == number }
-
-  last = merges.last() else return number
-  home = home_after(number, merges[..merges.size - 1])
-  if home == last.departing { last.heir } else { home }
-}
-
-// Whether the merges account for the change from `before` to `after`.
-pub spec fn is_handed_over<Item: Owned + Copy>(
-  before: [Landmark<Item>],
-  after: [Landmark<Item>],
-  merges: [Merge],
-  distance: fn(Item, Item) -> Int,
-) -> Bool {
-  every landmark in before { has_home(landmark, after, merges, distance) }
-    and every survivor in after { has_stayed(survivor, before, merges) }
-    and every survivor in after { has_inherited_example(survivor, before, merges) }
-    and every survivor in after { survivor.count == inherited(before, merges, survivor.number) }
-}
-
-// Whether the landmark's files end up under a survivor whose reach takes in all of its own.
-pub spec fn has_home<Item: Owned + Copy>(
-  landmark: Landmark<Item>,
-  survivors: [Landmark<Item>],
-  merges: [Merge],
-  distance: fn(Item, Item) -> Int,
-) -> Bool {
-  any home in survivors {
-    home.number == home_after(landmark.number, merges) and takes_in(home, landmark, distance)
-  }
-}
-
-pub spec fn takes_in<Item: Owned + Copy>(
-  home: Landmark<Item>,
-  landmark: Landmark<Item>,
-  distance: fn(Item, Item) -> Int,
-) -> Bool {
-  (identical(home.item, landmark.item) and landmark.reach <= home.reach)
-    or distance(landmark.item, home.item) + landmark.reach <= home.reach
-}
-
-// Whether the survivor was a landmark before, with the same number, and keeps its files.
-pub spec fn has_stayed<Item: Owned + Copy>(
-  survivor: Landmark<Item>,
-  before: [Landmark<Item>],
-  merges: [Merge],
-) -> Bool {
-  home_after(survivor.number, merges) == survivor.number and any landmark in before {
-    landmark.number == survivor.number and identical(landmark.item, survivor.item)
-  }
-}
-
-// Whether its farthest example is a landmark whose files it has, or is that one's farthest example.
-pub spec fn has_inherited_example<Item: Owned + Copy>(
-  survivor: Landmark<Item>,
-  before: [Landmark<Item>],
-  merges: [Merge],
-) -> Bool {
-  any landmark in before {
-    home_after(landmark.number, merges) == survivor.number and shows_either(survivor, landmark)
-  }
-}
-
-pub spec fn shows_either<Item: Owned + Copy>(
-  heir: Landmark<Item>,
-  landmark: Landmark<Item>,
-) -> Bool {
-  shows(heir, landmark.item, landmark.number)
-    or shows(heir, landmark.farthest.item, landmark.farthest.number)
-}
-
-// The total count of the landmarks whose files end up under this number.
-pub spec fn inherited<Item: Owned + Copy>(
-  before: [Landmark<Item>],
-  merges: [Merge],
-  number: Int,
-) -> Int {
-  before.sum(landmark => if home_after(landmark.number, merges) == number {
-    landmark.count
-  } else {
-    0
-  })
-}
-
-// Whether the oldest landmark departs first, and none departs twice.
-pub spec fn are_in_order(merges: [Merge]) -> Bool {
-  every later in 0..merges.size {
-    every earlier in 0..later { merges[earlier].departing < merges[later].departing }
-  }
-}
-
-// Whether the merge names two of the landmarks, with the right count and distance.
-pub spec fn is_described<Item: Owned + Copy>(
-  merge: Merge,
-  landmarks: [Landmark<Item>],
-  distance: fn(Item, Item) -> Int,
-) -> Bool {
-  any departing in landmarks {
-    departing.number == merge.departing
-      and departing.count == merge.count
-      and any heir in landmarks {
-        heir.number == merge.heir and merge.distance == distance(departing.item, heir.item)
-      }
-  }
-}
-
-// Whether the landmarks' numbers rise, so that no two are the same.
-pub spec fn are_oldest_first<Item: Owned + Copy>(landmarks: [Landmark<Item>]) -> Bool {
-  every newer in 0..landmarks.size {
-    every older in 0..newer { landmarks[older].number < landmarks[newer].number }
-  }
-}
-
-// Whether every two landmarks are more than `gap` apart.
-spec fn are_farther_than<Item: Owned + Copy>(
-  landmarks: [Landmark<Item>],
-  gap: Int,
-  distance: fn(Item, Item) -> Int,
-) -> Bool {
-  every newer in 0..landmarks.size {
-    every older in 0..newer { distance(landmarks[newer].item, landmarks[older].item) > gap }
-  }
-}
-
-// Whether no two items are closer than `gap`.
-pub spec fn are_apart<Item: Owned + Copy>(
-  items: [Item],
-  gap: Int,
-  distance: fn(Item, Item) -> Int,
-) -> Bool {
-  every newer in 0..items.size {
-    every older in 0..newer { distance(items[newer], items[older]) >= gap }
-  }
 }
