@@ -5,7 +5,7 @@ pub module
 // The guards are proved without the long claims, so that an importer's release needn't prove those.
 must only panic explicitly
 
-part merging
+part parts/counting, parts/searching, parts/growing, parts/rounding
 part spec/distances, spec/changes, spec/handover
 part proofs/handover
 
@@ -26,19 +26,6 @@ pub data Landmark<Item: Owned + Copy> {
   count: Int,               // How many items are counted under it, itself included.
   reach: Int,               // None of those is farther from it than this.
   farthest: Example<Item>,  // The farthest of those that it knows of, which at first is itself.
-}
-
-// A landmark that stands only for itself.
-fn lone_landmark<Item: Owned + Copy>(item: Item, number: Int) -> Landmark<Item> {
-  Landmark { item, number, count: 1, reach: 0, farthest: Example { item, number, distance: 0 } }
-}
-
-// Makes an item the farthest example if it's farther, or is as far and has a lower number.
-fn Landmark.consider(edit self, item: Item, number: Int, distance: Int) {
-  if distance > @farthest.distance
-      or (distance == @farthest.distance and number < @farthest.number) {
-    @farthest = Example { item, number, distance }
-  }
 }
 
 // The position of an item's nearest landmark, and how far away that is.
@@ -335,21 +322,6 @@ pub fn Cover.merge(edit self, departing: Int, heir: Int) -> Merge fails BadMerge
   merge
 }
 
-fn Cover.position_of(self, number: Int) -> Size? {
-  // Without this, an importer's release would prove the long claims to index by the result.
-  claim if result is some(index) { index < @landmarks.size }
-
-  @landmarks.find_where(landmark => landmark.number == number)
-}
-
-fn add_to_count(edit count: Int, more: Int) { count = checked_sum(count, more) }
-
-// `add` claims that only a count can overflow. A plain `+` on a reach would leave that for each
-// importer's release to prove again, along with the long claims.
-fn checked_sum(a: Int, b: Int) -> Int { a.checked_add(b) else too_many_items() }
-
-fn too_many_items() -> never { panic("a cover can't count 2^63 items") }
-
 // Finds the landmark that has this number. Returns none if no landmark has it now.
 pub fn Cover.landmark(self, number: Int) -> read Landmark<Item>? {
   claim (result is none) == every landmark in @landmarks { landmark.number != number }
@@ -382,38 +354,4 @@ pub fn Cover.lower_bound(self) -> Int {
   claim result <= @radius <= 8 * result
 
   if @witnesses is some(witnesses) { witnesses.gap.ceil_div(2) } else { 0 }
-}
-
-// What `whole_units` returns for a length that isn't a distance. `add` refuses the item.
-pub const unmeasurable = -1
-
-// The longest length that `whole_units` accepts. A float's rounding errors grow with its size, and
-// up to here an error of 1 part in 10^15, or about nine roundings, is under a third of a unit.
-pub const max_length = 1 << 48
-
-// How far a float length may be from the true one.
-const max_error = 1.0 / 3.0
-
-// Turns the float length between two items into a distance. Scale it first, so that 1 is too small
-// to matter.
-//
-// Rounding errors make most float lengths break the triangle inequality slightly. So this rounds up
-// and then adds 1, which absorbs errors of up to a third of a unit in each length. Equal items are
-// 0 apart if their length is within that error. No others are, since their lengths to a third item
-// may round differently.
-pub fn whole_units<Item: Equal>(a: Item, b: Item, length: F64) -> Int {
-  claim (result != unmeasurable) == (0.0 <= length <= F64(max_length))
-  claim (result == 0) == (a == b and 0.0 <= length <= 1.0 / 3.0)
-  claim if result != unmeasurable and result != 0 { F64(result - 1) == length.ceil() }
-
-  if 0.0 <= length <= max_error and a == b { return 0 }
-  if length == 0.0 { return 1 }
-
-  proof { ceil_stays_in_range(length) }
-  units = length.ceil().to_int(1, max_length) else return unmeasurable
-  units + 1
-}
-
-proof fn ceil_stays_in_range(length: F64) {
-  claim if 0.0 < length <= F64(max_length) { 1.0 <= length.ceil() <= F64(max_length) }
 }

@@ -1,69 +1,10 @@
-// How a cover searches its landmarks, and makes room when it has one too many.
+// How a cover makes room when it has one landmark too many.
 //
 // A growth measures from the newer landmark to the older one, so it repeats calls that were checked
 // when the newer one was added. A farthest example may be older than its heir, after a user's own
 // merge, so that distance may never have been checked. If it's negative, the example loses.
 
 part of landmarks
-
-// Every distance is measured through this, so that claims can count them.
-inline fn measure<Item: Owned + Copy>(
-  from: Item,
-  to: Item,
-  distance: fn(Item, Item) -> Int,
-) -> Int {
-  distance(from, to)
-}
-
-// The first of the nearest landmarks wins.
-fn nearest_of<Item: Owned + Copy>(
-  landmarks: [Landmark<Item>],
-  item: Item,
-  distance: fn(Item, Item) -> Int,
-) -> Nearest? {
-  claim (result is none) == landmarks.is_empty()
-  claim if result is some(found) { found.index < landmarks.size }
-  claim if result is some(found) { is_nearest(found, landmarks, item, distance) }
-  claim measure.calls.size <= landmarks.size
-
-  var best: Nearest? = none
-  for index, landmark in landmarks {
-    apart = measure(item, landmark.item, distance)
-    if best is some(found) and found.distance <= apart { continue }
-    best = Nearest { index, distance: apart }
-  }
-
-  best
-}
-
-// The distance between the closest two landmarks, or `at_most` if none are that close.
-fn smallest_gap<Item: Owned + Copy>(
-  landmarks: [Landmark<Item>],
-  at_most: Int,
-  distance: fn(Item, Item) -> Int,
-) -> Int {
-  claim result <= at_most
-  claim are_farther_than(landmarks, result - 1, distance)
-  claim result == at_most or not are_farther_than(landmarks, result, distance)
-  claim 2 * measure.calls.size <= landmarks.size * (landmarks.size - 1)
-
-  var gap = at_most
-  for newer in 0..landmarks.size {
-    // Each pair so far was measured once.
-    invariant 2 * measure.calls.size <= newer * (newer - 1)
-
-    for older in 0..newer {
-      invariant 2 * measure.calls.size <= newer * (newer - 1) + 2 * older
-
-      // Without this, the proof takes a long search.
-      invariant every at in 0..older { distance(landmarks[newer].item, landmarks[at].item) >= gap }
-
-      gap = min(gap, measure(landmarks[newer].item, landmarks[older].item, distance))
-    }
-  }
-
-  gap
-}
 
 // Doubles the radius until two landmarks that are `gap` apart can be merged. A merge moves the
 // landmark of an item that may already be `reach` away, so the radius has to be at least their sum.
@@ -82,16 +23,6 @@ fn grown_radius(radius: Int, gap: Int, reach: Int) -> Int {
   var grown = 2 * radius
   while grown < checked_sum(gap, reach) { grown = checked_sum(grown, grown) }
   grown
-}
-
-// Takes over all that a departing landmark stands for. That one is `apart` from this, and its
-// farthest example is `example_apart`.
-fn Landmark.absorb(edit self, departing: Landmark<Item>, apart: Int, example_apart: Int) -> Merge {
-  add_to_count(edit @count, departing.count)
-  @reach = max(@reach, checked_sum(apart, departing.reach))
-  @consider(departing.item, departing.number, apart)
-  @consider(departing.farthest.item, departing.farthest.number, example_apart)
-  Merge { departing: departing.number, heir: @number, count: departing.count, distance: apart }
 }
 
 // Goes from the oldest landmark to the newest. One that's within `span` of an older survivor is
