@@ -5,7 +5,7 @@ pub module
 // The guards are proved without the long claims, so that an importer's release needn't prove those.
 must only panic explicitly
 
-part parts/counting, parts/searching, parts/growing, parts/rounding
+part parts/adding, parts/counting, parts/searching, parts/growing, parts/rounding
 part spec/distances, spec/changes, spec/handover
 part proofs/handover
 
@@ -221,41 +221,13 @@ pub fn Cover.add(edit self, item: Item) -> Receipt fails BadDistance {
   }
 
   nearest = @nearest(item)
-  if nearest is some(found) and found.distance <= @radius {
-    add_to_count(edit @seen, 1)
-    edit home = @landmarks[found.index]
-    add_to_count(edit home.count, 1)
-    home.reach = max(home.reach, found.distance)
-    home.consider(item, @seen, found.distance)
-    return Receipt { number: @seen, landmark: home.number, outcome: :covered(found) }
-  }
+  if nearest is some(found) and found.distance <= @radius { return @count_under(found, item) }
 
   // Without this, a first item that can't be measured would be kept, and spoil every later call.
   to_itself = measure(item, item, @distance)
   if to_itself != 0 { fail :not_zero_to_itself(to_itself) }
 
-  add_to_count(edit @seen, 1)
-  newcomer = lone_landmark(item, @seen)
-  if @landmarks.size < @limit {
-    @landmarks.push(newcomer)
-    return Receipt { number: @seen, landmark: @seen, outcome: :kept }
-  }
-
-  crowd = @landmarks + [newcomer]
-  neighbor = nearest else never
-  gap = smallest_gap(@landmarks, neighbor.distance, @distance)
-  largest_reach = crowd.map(landmark => landmark.reach).max() else never
-  radius = grown_radius(@radius, gap, largest_reach)
-
-  // Merging within the gap makes room, and merging within half the radius keeps the survivors far
-  // enough apart to justify the next growth. Merging any more would throw examples away.
-  (survivors, merges) = merged(crowd, max(gap, radius / 2), @distance)
-  @landmarks = survivors
-  @radius = radius
-  @witnesses = Witnesses { items: crowd.map(landmark => landmark.item), gap }
-
-  landmark = if merges.last() is some(last) and last.departing == @seen { last.heir } else { @seen }
-  Receipt { number: @seen, landmark, outcome: :grew(merges) }
+  if @landmarks.size < @limit { @keep(item) } else { @grow_for(item, nearest else never) }
 }
 
 // Merges the landmark whose number is `departing` into the one whose number is `heir`, as a growth

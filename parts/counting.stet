@@ -7,6 +7,13 @@ fn lone_landmark<Item: Owned + Copy>(item: Item, number: Int) -> Landmark<Item> 
   Landmark { item, number, count: 1, reach: 0, farthest: Example { item, number, distance: 0 } }
 }
 
+// Counts one more item, which is `apart` from this landmark.
+fn Landmark.count_item(edit self, item: Item, number: Int, apart: Int) {
+  add_to_count(edit @count, 1)
+  @reach = max(@reach, apart)
+  @consider(item, number, apart)
+}
+
 // Takes over all that a departing landmark stands for. That one is `apart` from this, and its
 // farthest example is `example_apart`.
 fn Landmark.absorb(edit self, departing: Landmark<Item>, apart: Int, example_apart: Int) -> Merge {
