@@ -118,41 +118,50 @@ pub fn Cover.new(limit: Limit, take distance: fn(Item, Item) -> Int) -> Cover<It
 // If that makes one landmark too many, it grows the radius and merges the closest ones.
 pub fn Cover.add(edit self, item: Item) -> Receipt fails BadDistance {
   spec was_covered = covers(old @landmarks, old @radius, item, old @distance)
-  spec itself = Example { item, number: result.number, distance: 0 }
-  spec with_item = old @landmarks
-    + [Landmark { item, number: result.number, count: 1, reach: 0, farthest: itself }]
+  spec with_item = old @landmarks + [newcomer(item, result.number)]
 
+  // An item is refused for a bad distance and nothing else, and then nothing changes.
+  claim if can_measure(old @landmarks, item, @distance) { succeeds }
+  claim if succeeds { is_nearest_in_range(old @landmarks, item, @distance) }
+  claim if succeeds and result.outcome is not :covered(_) { @distance(item, item) == 0 }
   claim if fails { identical(self, old self) } else { result.number == @seen == old @seen + 1 }
   claim @limit == old @limit and identical(@distance, old @distance)
 
-  // The new item is covered, and whatever was within a landmark's reach is still within one's.
+  // The new item is covered, nothing goes out of reach, and landmarks are real items.
   claim if succeeds { covers(@landmarks, @radius, item, @distance) }
   claim if obeys_triangle_inequality(@distance) {
-    every other: Item {
-      if reaches(old @landmarks, other, @distance) { reaches(@landmarks, other, @distance) }
-    }
+    still_reaches(old @landmarks, @landmarks, @distance)
   }
 
-  // Landmarks are real items, and one that's kept is 0 from itself.
-  claim if succeeds and result.outcome is not :covered(_) { @distance(item, item) == 0 }
   claim every landmark in @landmarks {
     identical(landmark.item, item) or has_item(old @landmarks, landmark.item)
   }
 
-  // An item is refused for a bad distance and nothing else, and the radius grows only when it has
-  // to.
-  claim if can_measure(old @landmarks, item, @distance) { succeeds }
-  claim if succeeds and not (old @landmarks).is_empty() {
-    covers(old @landmarks, max_distance, item, @distance)
-      and not covers(old @landmarks, -1, item, @distance)
+  // When each outcome comes about, and what it does. The radius grows only when it has to.
+  claim if succeeds and result.outcome is :covered(found) {
+    was_covered
+      and is_nearest(found, old @landmarks, item, @distance)
+      and has_only_counted(old @landmarks, @landmarks, found, item, @seen)
+      and result.landmark == @landmarks[found.index].number
   }
 
-  claim if succeeds {
-    match result.outcome {
-      :covered(_) => was_covered
-      :kept => not was_covered and old @landmarks.size < @limit
-      :grew(_) => not was_covered and old @landmarks.size == @limit
-    }
+  claim if succeeds and result.outcome is :kept {
+    not was_covered
+      and old @landmarks.size < @limit
+      and identical(@landmarks, with_item)
+      and result.landmark == result.number
+  }
+
+  claim if succeeds and result.outcome is :grew(merges) {
+    not was_covered
+      and old @landmarks.size == @limit
+      and @witnesses is some(witnesses)
+      and are_witnesses(witnesses, old @landmarks, item, old @radius, @distance)
+      and has_grown(old @radius, @radius, witnesses.gap, old @landmarks)
+      and has_merged(with_item, @landmarks, merges, @distance)
+      and result.landmark == home_after(result.number, merges)
+  } else {
+    @radius == old @radius and identical(@witnesses, old @witnesses)
   }
 
   // An item costs a distance for each landmark and one to itself, and a growth `limit` squared
@@ -162,63 +171,6 @@ pub fn Cover.add(edit self, item: Item) -> Receipt fails BadDistance {
 
   // The package's one panic takes 2^63 items.
   claim before too_many_items() { old @seen == Int.max_value() }
-
-  // Unless the radius grows, just one landmark changes.
-  claim if succeeds and result.outcome is :covered(found) {
-    is_nearest(found, old @landmarks, item, @distance)
-      and @landmarks.size == old @landmarks.size
-      and result.landmark == @landmarks[found.index].number
-      and has_counted(
-        (old @landmarks)[found.index],
-        @landmarks[found.index],
-        item,
-        @seen,
-        found.distance,
-      )
-      and every index, before in old @landmarks {
-        index == found.index or identical(@landmarks[index], before)
-      }
-  }
-
-  claim if succeeds and result.outcome is :kept {
-    identical(@landmarks, with_item) and result.landmark == result.number
-  }
-
-  claim if succeeds and result.outcome is :grew(_) {
-    @radius > old @radius
-      and @radius >= 2 * old @radius
-      and @witnesses is some(witnesses)
-      and 2 * witnesses.gap > old @radius
-      and identical(witnesses.items, (old @landmarks).map(landmark => landmark.item) + [item])
-  } else {
-    @radius == old @radius and identical(@witnesses, old @witnesses)
-  }
-
-  // The witnesses' gap is exact. It's the first radius, and each later one comes by doubling.
-  claim if succeeds and result.outcome is :grew(_) and @witnesses is some(witnesses) {
-    not are_apart(witnesses.items, witnesses.gap + 1, @distance)
-      and if old @radius == 0 {
-        @radius == witnesses.gap
-      } else {
-        is_doubled_from(@radius, old @radius)
-      }
-  }
-
-  // It doubles once, and again only while it's less than the gap plus the largest reach.
-  claim if succeeds and result.outcome is :grew(_) and @witnesses is some(witnesses) {
-    every landmark in old @landmarks { witnesses.gap + landmark.reach <= @radius }
-      and (old @radius == 0
-        or @radius == 2 * old @radius
-        or any landmark in old @landmarks { @radius / 2 < witnesses.gap + landmark.reach })
-  }
-
-  // A growth's merges say where everything went, the new item included.
-  claim if succeeds and result.outcome is :grew(merges) {
-    is_handed_over(with_item, @landmarks, merges, @distance)
-      and are_in_order(merges)
-      and every merge in merges { is_described(merge, with_item, @distance) }
-      and result.landmark == home_after(result.number, merges)
-  }
 
   nearest = @nearest(item)
   if nearest is some(found) and found.distance <= @radius { return @count_under(found, item) }

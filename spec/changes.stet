@@ -34,6 +34,27 @@ pub spec fn shows_either<Item: Owned + Copy>(
     or shows(heir, landmark.farthest.item, landmark.farthest.number)
 }
 
+// What a kept item's landmark has to be at first.
+pub spec fn newcomer<Item: Owned + Copy>(item: Item, number: Int) -> Landmark<Item> {
+  Landmark { item, number, count: 1, reach: 0, farthest: Example { item, number, distance: 0 } }
+}
+
+// Whether the item was counted under the landmark that `found` gives, and no other changed.
+pub spec fn has_only_counted<Item: Owned + Copy>(
+  before: [Landmark<Item>],
+  after: [Landmark<Item>],
+  found: Nearest,
+  item: Item,
+  number: Int,
+) -> Bool {
+  after.size == before.size
+    and found.index < before.size
+    and has_counted(before[found.index], after[found.index], item, number, found.distance)
+    and every index, landmark in before {
+      index == found.index or identical(after[index], landmark)
+    }
+}
+
 // Whether `after` is `before` with one more item counted under it, which is `apart` from it.
 pub spec fn has_counted<Item: Owned + Copy>(
   before: Landmark<Item>,
@@ -89,6 +110,40 @@ pub spec fn is_unbeaten<Item: Owned + Copy>(
   apart: Int,
 ) -> Bool {
   apart < example.distance or (apart == example.distance and number >= example.number)
+}
+
+// Whether the witnesses are the landmarks and the item that there was no room for, and their gap is
+// exact, and more than half the old radius.
+pub spec fn are_witnesses<Item: Owned + Copy>(
+  witnesses: Witnesses<Item>,
+  landmarks: [Landmark<Item>],
+  item: Item,
+  old_radius: Int,
+  distance: fn(Item, Item) -> Int,
+) -> Bool {
+  identical(witnesses.items, landmarks.map(landmark => landmark.item) + [item])
+    and are_apart(witnesses.items, witnesses.gap, distance)
+    and not are_apart(witnesses.items, witnesses.gap + 1, distance)
+    and 2 * witnesses.gap > old_radius
+}
+
+// Whether a radius of 0 became the gap, or any other doubled once, and again only while it was less
+// than the gap plus the largest of these landmarks' reaches.
+pub spec fn has_grown<Item: Owned + Copy>(
+  before: Int,
+  after: Int,
+  gap: Int,
+  landmarks: [Landmark<Item>],
+) -> Bool {
+  after > before
+    and after >= 2 * before
+    and every landmark in landmarks { gap + landmark.reach <= after }
+    and if before == 0 {
+      after == gap
+    } else {
+      is_doubled_from(after, before)
+        and (after == 2 * before or any landmark in landmarks { after / 2 < gap + landmark.reach })
+    }
 }
 
 // Whether `radius` is `start` doubled some number of times.

@@ -24,6 +24,17 @@ pub spec fn can_measure<Item: Owned + Copy>(
     and every landmark in landmarks { 0 <= distance(item, landmark.item) <= max_distance }
 }
 
+// Whether the item's nearest landmark, if there is one, is from 0 to `max_distance` away.
+pub spec fn is_nearest_in_range<Item: Owned + Copy>(
+  landmarks: [Landmark<Item>],
+  item: Item,
+  distance: fn(Item, Item) -> Int,
+) -> Bool {
+  landmarks.is_empty()
+    or (covers(landmarks, max_distance, item, distance)
+      and not covers(landmarks, -1, item, distance))
+}
+
 // Whether the item is within the radius of some landmark.
 pub spec fn covers<Item: Owned + Copy>(
   landmarks: [Landmark<Item>],
@@ -41,6 +52,17 @@ pub spec fn reaches<Item: Owned + Copy>(
   distance: fn(Item, Item) -> Int,
 ) -> Bool {
   any landmark in landmarks { distance(item, landmark.item) <= landmark.reach }
+}
+
+// Whether whatever was within a landmark's reach before is within one's afterward.
+pub spec fn still_reaches<Item: Owned + Copy>(
+  before: [Landmark<Item>],
+  after: [Landmark<Item>],
+  distance: fn(Item, Item) -> Int,
+) -> Bool {
+  every item: Item {
+    if reaches(before, item, distance) { reaches(after, item, distance) }
+  }
 }
 
 // Whether `found` gives a landmark and the item's distance to it, and it's the oldest of the

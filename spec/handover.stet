@@ -3,6 +3,18 @@
 
 part of landmarks
 
+// Whether the merges are listed in order, are each right, and say where everything went.
+pub spec fn has_merged<Item: Owned + Copy>(
+  before: [Landmark<Item>],
+  after: [Landmark<Item>],
+  merges: [Merge],
+  distance: fn(Item, Item) -> Int,
+) -> Bool {
+  are_in_order(merges)
+    and every merge in merges { is_described(merge, before, distance) }
+    and is_handed_over(before, after, merges, distance)
+}
+
 // Whether the oldest landmark departs first, and none departs twice.
 pub spec fn are_in_order(merges: [Merge]) -> Bool {
   every later in 0..merges.size {
