@@ -253,7 +253,7 @@ pub fn Cover.landmark(self, number: Int) -> read Landmark<Item>? {
     if landmark.number == number { result is some(found) and identical(found, landmark) }
   }
 
-  @landmarks.first_where(landmark => landmark.number == number)
+  @landmarks[try @position_of(number)]
 }
 
 // Finds the landmark that's nearest to an item, without adding the item. The oldest wins a tie.
