@@ -170,7 +170,7 @@ pub fn Cover.add(edit self, item: Item) -> Receipt fails BadDistance {
     <= @limit + 1 + if succeeds and result.outcome is :grew(_) { @limit * (@limit + 1) } else { 0 }
 
   // The package's one panic takes 2^63 items.
-  claim before too_many_items() { old @seen == Int.max_value() }
+  claim before overflowed() { old @seen == Int.max_value() }
 
   nearest = @nearest(item)
   if nearest is some(found) and found.distance <= @radius { return @count_under(found, item) }
@@ -189,7 +189,7 @@ pub fn Cover.merge(edit self, departing: Int, heir: Int) -> Merge fails BadMerge
   claim @radius == old @radius and identical(@witnesses, old @witnesses) and @seen == old @seen
   claim @limit == old @limit and identical(@distance, old @distance)
   claim measure.calls.size <= 2
-  claim too_many_items never called
+  claim overflowed never called
 
   // It's refused for these reasons, and no others.
   claim succeeds == any leaving in old @landmarks {

@@ -34,8 +34,9 @@ fn Landmark.consider(edit self, item: Item, number: Int, distance: Int) {
 
 fn add_to_count(edit count: Int, more: Int) { count = checked_sum(count, more) }
 
-// `add` claims that only a count can overflow. A plain `+` on a reach would leave that for each
-// importer's release to prove again, along with the long claims.
-fn checked_sum(a: Int, b: Int) -> Int { a.checked_add(b) else too_many_items() }
+// Adds counts, reaches or radii. A plain `+` on a reach or a radius is safe, but only the long
+// claims show that, so each importer's release would have to prove those again.
+fn checked_sum(a: Int, b: Int) -> Int { a.checked_add(b) else overflowed() }
 
-fn too_many_items() -> never { panic("a cover can't count 2^63 items") }
+// The message names a count, since `add` and `merge` claim that nothing else can get here.
+fn overflowed() -> never { panic("a cover can't count 2^63 items") }

@@ -16,7 +16,7 @@ fn grown_radius(radius: Int, gap: Int, reach: Int) -> Int {
   claim if 0 <= radius < 2 * gap { gap + reach <= result < 4 * gap and result >= 2 * radius }
   claim if radius <= 0 { result == gap } else { is_doubled_from(result, radius) }
   claim radius <= 0 or result == 2 * radius or result / 2 < gap + reach
-  claim too_many_items never called
+  claim overflowed never called
   claim terminates
 
   if radius <= 0 { return gap }
@@ -61,7 +61,7 @@ fn merged<Item: Owned + Copy>(
   claim after.size < crowd.size or are_farther_than(crowd, span, distance)
 
   claim 2 * measure.calls.size <= crowd.size * (crowd.size - 1) + 2 * (crowd.size - after.size)
-  claim before too_many_items() {
+  claim before overflowed() {
     crowd.sum(landmark => landmark.count) > Int.max_value()
       or any landmark in crowd { landmark.count < 1 }
   }
