@@ -1,6 +1,6 @@
 // Keeping and counting items, finding their landmarks, and refusing those with a bad distance.
-import landmarks { BadDistance, Cover, Example, Landmark, Nearest, max_distance }
-import ./helpers { counts, cover_of }
+import landmarks { BadDistance, Cover, Example, Landmark, Merge, Nearest, Receipt, max_distance }
+import ./helpers { counts, cover_of, examples, landmarks_of, radii_of }
 
 test "an empty cover has no landmarks" {
   cover = cover_of(3, [])
@@ -29,10 +29,17 @@ test "different items that are 0 apart count as repeats of the first" {
   expect cover.radius == 0 and cover.witnesses is none
 }
 
-test "a landmark keeps its item's number through growths, and is found by it" {
-  cover = cover_of(3, [20, 21, 20, 23, 90, 22, -40, 19])
-  expect cover.landmarks.map(landmark => (landmark.item, landmark.number))
-    == [(20, 1), (90, 5), (-40, 7)]
+test "items are numbered in order, and a landmark keeps its number through growths" {
+  items = [20, 21, 20, 23, 90, 22, -40, 19]
+  var cover = cover_of(3, [])
+  receipts = items.map(item => cover.add(item))
+  expect receipts.map(receipt => receipt.number) == [1, 2, 3, 4, 5, 6, 7, 8]
+  expect receipts.map(receipt => receipt.landmark) == [1, 2, 1, 4, 5, 4, 7, 1]
+  expect radii_of(3, items) == [0, 0, 0, 0, 1, 1, 4, 4]
+  expect receipts[4].outcome == :grew([Merge { departing: 2, heir: 1, count: 1, distance: 1 }])
+  expect receipts[6].outcome == :grew([Merge { departing: 4, heir: 1, count: 2, distance: 3 }])
+  expect landmarks_of(cover) == [(20, 1, 6, 4), (90, 5, 1, 0), (-40, 7, 1, 0)]
+  expect examples(cover) == [(23, 4, 3), (90, 5, 0), (-40, 7, 0)]
   expect cover.landmark(5)?.item == 90
 
   // #3 was never a landmark, and #4 was merged.
@@ -66,6 +73,18 @@ test "an item that's too far away is refused, and changes nothing" {
   before = copy cover
   expect cover.add(-max_distance - 1) fails :out_of_range(max_distance + 1)
   expect cover == before
+}
+
+test "a refused item takes no number" {
+  var cover = cover_of(2, [5])
+  before = copy cover
+  expect cover.add((1 << 61) + 5) fails :out_of_range(_)
+  expect cover == before
+
+  repeat = cover.add(5)
+  expect repeat.number == 2 and repeat.landmark == 1
+  expect cover.add(7) == Receipt { number: 3, landmark: 3, outcome: :kept }
+  expect landmarks_of(cover)[0] == (5, 1, 2, 0) and examples(cover)[0] == (5, 1, 0)
 }
 
 fn signed_difference(a: Int, b: Int) -> Int { a - b }

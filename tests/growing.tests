@@ -1,6 +1,6 @@
 // How far the radius grows, which landmarks a growth merges, and the witnesses that it leaves.
 import landmarks { Cover, Merge, Witnesses, max_distance }
-import ./helpers { counts, cover_of, examples }
+import ./helpers { counts, cover_of, examples, landmarks_of, radii_of }
 
 test "the first radius is the distance between the closest two items" {
   var cover = cover_of(3, [0, 100, 100, 107])
@@ -22,6 +22,16 @@ test "the doubling stops when the radius is exactly the gap plus the largest rea
   // Before the last item, the radius is 4, and so is the reach of 0.
   expect cover_of(2, [0, 4, 100, 112]).radius == 16
   expect cover_of(2, [0, 4, 100, 113]).radius == 32
+}
+
+test "the radius grows to the gap plus the largest reach, and not plus the old radius" {
+  expect radii_of(2, [0, 1, 10, 14, 30]) == [0, 0, 1, 8, 16]
+
+  var cover = cover_of(2, [0, 1, 10, 14])
+  expect cover.add(30).outcome == :grew([Merge { departing: 3, heir: 1, count: 2, distance: 10 }])
+  expect cover.witnesses == Witnesses { items: [0, 10, 30], gap: 10 }
+  expect landmarks_of(cover) == [(0, 1, 4, 14), (30, 5, 1, 0)]
+  expect examples(cover) == [(14, 4, 14), (30, 5, 0)]
 }
 
 test "one doubling is enough when two landmarks are within the old radius" {
@@ -60,6 +70,19 @@ test "a flow that makes the radius creep up to the largest distance grows it 60 
 
   expect radii == [1] + List.filled_by(59, at => 4 << at)
   expect cover.radius == max_distance and cover.seen == 201
+}
+
+test "a growth may merge the item that caused it, whose receipt then names its heir" {
+  var cover = cover_of(3, [0, 10, 20])
+  receipt = cover.add(30)
+  expect receipt.number == 4 and receipt.landmark == 3 and cover.radius == 10
+  expect receipt.outcome == :grew([
+    Merge { departing: 2, heir: 1, count: 1, distance: 10 },
+    Merge { departing: 4, heir: 3, count: 1, distance: 10 },
+  ])
+
+  expect landmarks_of(cover) == [(0, 1, 2, 10), (20, 3, 2, 10)]
+  expect examples(cover) == [(10, 2, 10), (30, 4, 10)]
 }
 
 test "a merged landmark's count goes to the nearest older survivor, and not the first in reach" {

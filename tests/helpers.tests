@@ -10,9 +10,19 @@ pub fn cover_of(limit: Limit, items: [Int]) -> Cover<Int> {
   cover
 }
 
+// The radius after each of the items.
+pub fn radii_of(limit: Limit, items: [Int]) -> List<Int> {
+  List.filled_by(items.size, last => cover_of(limit, items[..=last]).radius)
+}
+
 // Each landmark, as (item, count).
 pub fn counts<Item: Owned + Copy>(cover: Cover<Item>) -> List<(Item, Int)> {
   cover.landmarks.map(landmark => (landmark.item, landmark.count))
+}
+
+// Each landmark, as (item, number, count, reach).
+pub fn landmarks_of(cover: Cover<Int>) -> List<(Int, Int, Int, Int)> {
+  cover.landmarks.map(each => (each.item, each.number, each.count, each.reach))
 }
 
 // Each landmark's farthest example, as (item, number, distance).

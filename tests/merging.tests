@@ -1,18 +1,78 @@
 // The merges that a user asks for. Those of a growth are in growing.tests.
-import landmarks { BadMerge, Cover, Merge, max_distance }
-import ./helpers { cover_of }
+import landmarks { BadMerge, Cover, Merge, Receipt, max_distance }
+import ./helpers { cover_of, examples, landmarks_of }
+
+fn three_landmarks() -> Cover<Int> {
+  cover = cover_of(3, [0, 6, 7, 100, 104])
+  expect cover.radius == 8 and cover.witnesses?.items == [0, 6, 100, 104]
+  expect landmarks_of(cover) == [(0, 1, 1, 0), (6, 2, 2, 1), (100, 4, 2, 4)]
+  cover
+}
+
+test "a merge frees a place, so the next new item doesn't cause a growth" {
+  var cover = three_landmarks()
+  _ = cover.add(-7)
+  before = copy cover
+  expect cover.merge(2, 1) == Merge { departing: 2, heir: 1, count: 2, distance: 6 }
+  expect landmarks_of(cover)[0] == (0, 1, 4, 7) and examples(cover)[0] == (7, 3, 7)
+  expect cover.landmark(2) is none and cover.landmark(4) == before.landmark(4)
+  expect cover.radius == 8 and cover.witnesses == before.witnesses
+
+  expect cover.add(200) == Receipt { number: 7, landmark: 7, outcome: :kept }
+  expect cover.radius == 8
+}
+
+test "two merges free two places" {
+  var cover = cover_of(4, [0, 6, -5, 7, 100, 104])
+  expect cover.radius == 8
+  expect cover.merge(2, 1) == Merge { departing: 2, heir: 1, count: 2, distance: 6 }
+  expect cover.merge(3, 1) == Merge { departing: 3, heir: 1, count: 1, distance: 5 }
+  expect landmarks_of(cover)[0] == (0, 1, 4, 7) and examples(cover)[0] == (7, 4, 7)
+
+  expect cover.add(50) == Receipt { number: 7, landmark: 7, outcome: :kept }
+  expect cover.add(200) == Receipt { number: 8, landmark: 8, outcome: :kept }
+  expect cover.radius == 8
+  expect cover.landmarks.map(landmark => landmark.item) == [0, 100, 50, 200]
+}
+
+test "the first item may depart for a newer heir, and a later growth follows the same rules" {
+  var cover = three_landmarks()
+  expect cover.merge(1, 2) == Merge { departing: 1, heir: 2, count: 1, distance: 6 }
+  expect landmarks_of(cover) == [(6, 2, 3, 6), (100, 4, 2, 4)] and examples(cover)[0] == (0, 1, 6)
+
+  repeat = cover.add(0)
+  expect repeat.number == 6 and repeat.landmark == 2 and examples(cover)[0] == (0, 1, 6)
+  expect cover.add(-3) == Receipt { number: 7, landmark: 7, outcome: :kept } and cover.radius == 8
+
+  growth = cover.add(200)
+  expect growth.number == 8 and cover.radius == 16 and cover.witnesses?.items == [6, 100, -3, 200]
+  expect growth.outcome == :grew([Merge { departing: 7, heir: 2, count: 1, distance: 9 }])
+  expect landmarks_of(cover)[0] == (6, 2, 5, 9) and examples(cover)[0] == (-3, 7, 9)
+}
+
+test "the departing landmark may be farther from the heir than its farthest example is" {
+  var cover = cover_of(3, [0, 6, 5, 100, 104])
+  expect cover.merge(2, 1) == Merge { departing: 2, heir: 1, count: 2, distance: 6 }
+  expect landmarks_of(cover)[0] == (0, 1, 3, 7) and examples(cover)[0] == (6, 2, 6)
+}
 
 test "a merge that's refused says why, and changes nothing" {
-  // The radius is 8, and the landmarks are 0 (#1), 6 (#2) and 100 (#4).
-  var cover = cover_of(3, [0, 6, 7, 100, 104])
+  var cover = three_landmarks()
   before = copy cover
-  missing = each(3, 0, -1, 6, Int.min_value(), Int.max_value())
+  missing = each(3, 0, -1, 6, 9, Int.min_value(), Int.max_value())
   expect cover.merge(missing, each(1, 9, missing)) fails :no_landmark(number) and number == missing
-  expect cover.merge(1, missing) fails :no_landmark(number) and number == missing
+  expect cover.merge(each(1, 2), missing) fails :no_landmark(number) and number == missing
+  expect cover.merge(2, 2) fails :same_landmark(2)
   expect cover.merge(4, 4) fails :same_landmark(4)
   expect cover.merge(4, 2) fails :too_far(94)
   expect cover.merge(1, 4) fails :too_far(100)
   expect cover == before
+
+  // A landmark that has departed has no number, and an empty cover has none at all.
+  expect cover.merge(2, 1) == Merge { departing: 2, heir: 1, count: 2, distance: 6 }
+  expect cover.merge(2, 1) fails :no_landmark(2)
+  var empty = cover_of(3, [])
+  expect empty.merge(1, 2) fails :no_landmark(1)
 }
 
 test "a merge may take the heir's reach up to the radius, and no farther" {

@@ -1,6 +1,6 @@
 // How counts and growths change a landmark's reach and its farthest example.
-import landmarks { max_distance }
-import ./helpers { cover_of, examples }
+import landmarks { Merge, max_distance }
+import ./helpers { cover_of, examples, landmarks_of, radii_of }
 
 test "a reach rises with the items that are counted, and with merges" {
   var cover = cover_of(2, []), reaches = List<List<Int>>()
@@ -15,8 +15,33 @@ test "a reach rises with the items that are counted, and with merges" {
 
 test "a landmark is its own farthest example until an item is farther, and the first wins a tie" {
   expect examples(cover_of(1, [7, 7])) == [(7, 1, 0)]
-  expect examples(cover_of(1, [0, 5, -5])) == [(5, 2, 5)]
   expect examples(cover_of(2, [0, 5, 100, 102, 96, 104])) == [(5, 2, 5), (96, 5, 4)]
+}
+
+test "a later item loses a tie with an example that came from a growth" {
+  var cover = cover_of(1, [])
+  expect [0, 5, -5].map(item => cover.add(item).landmark) == [1, 1, 1] and cover.radius == 5
+  expect landmarks_of(cover) == [(0, 1, 3, 5)] and examples(cover) == [(5, 2, 5)]
+}
+
+test "an inherited example with a lower number wins a tie" {
+  var cover = cover_of(3, [0, 6, 7, 100, 104, -7])
+  expect cover.radius == 8 and cover.landmarks[0].reach == 7 and examples(cover)[0] == (-7, 6, 7)
+
+  expect cover.add(200).outcome == :grew([Merge { departing: 2, heir: 1, count: 2, distance: 6 }])
+  expect cover.radius == 16
+  expect landmarks_of(cover) == [(0, 1, 4, 7), (100, 4, 2, 4), (200, 7, 1, 0)]
+  expect examples(cover) == [(7, 3, 7), (104, 5, 4), (200, 7, 0)]
+}
+
+test "a landmark that departs in a growth may be farther from its heir than its example is" {
+  expect radii_of(2, [0, 1, 10, 6, 30]) == [0, 0, 1, 8, 16]
+
+  var cover = cover_of(2, [0, 1])
+  expect cover.add(10).outcome == :grew([Merge { departing: 2, heir: 1, count: 1, distance: 1 }])
+  expect cover.add(6).outcome == :grew([Merge { departing: 4, heir: 3, count: 1, distance: 4 }])
+  expect cover.add(30).outcome == :grew([Merge { departing: 3, heir: 1, count: 2, distance: 10 }])
+  expect landmarks_of(cover)[0] == (0, 1, 4, 14) and examples(cover)[0] == (10, 3, 10)
 }
 
 test "a farthest example's distance is exact, even past the largest that an item may be nearest" {
