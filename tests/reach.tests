@@ -1,5 +1,5 @@
 // How counts and growths change a landmark's reach and its farthest example.
-import landmarks { Merge, max_distance }
+import landmarks { Cover, Example, Merge, max_distance, unmeasurable }
 import ./helpers { cover_of, examples, landmarks_of, radii_of }
 
 test "a reach rises with the items that are counted, and with merges" {
@@ -49,4 +49,22 @@ test "a farthest example's distance is exact, even past the largest that an item
   cover = cover_of(2, [0, half, max_distance, max_distance + half, -max_distance])
   expect examples(cover) == [(max_distance + half, 4, max_distance + half)]
   expect cover.landmarks[0].reach == max_distance + half
+}
+
+// This stands for a length that's too long for just one pair, which takes more than a line.
+fn with_blind_spot(a: Int, b: Int) -> Int {
+  if (min(a, b), max(a, b)) == (-1, 30) { unmeasurable } else { (a - b).abs() }
+}
+
+test "a growth passes over a farthest example that it can't measure, but still reaches it" {
+  var cover = Cover<Int>.new(4, with_blind_spot)
+  for item in [0, -1, 100, 104, 109, 30, 12] { _ = cover.add(item) }
+  _ = cover.merge(1, 7)
+  expect cover.landmark(7)?.farthest.item == -1
+
+  // 12 is merged into 30, which is older than it, but newer than its example.
+  for item in [200, 300] { _ = cover.add(item) }
+  heir = cover.landmark(6) else panic("30 is still a landmark")
+  expect heir.count == 4 and heir.reach == 31 and cover.radius == 32
+  expect heir.farthest == Example { item: 12, number: 7, distance: 18 }
 }

@@ -1,21 +1,66 @@
-// Checks that distances from `whole_units` obey the triangle inequality, at every size of length.
-import landmarks { Cover, Example, Nearest, unmeasurable, whole_units }
+// Float lengths: how `whole_units` rounds them, and how a cover behaves on the distances it gives.
+import landmarks { Cover, Nearest, max_distance, max_length, unmeasurable, whole_units }
 import random
+import ./helpers { counts }
 
 // A side may be unmeasurable, which gets an item refused. Otherwise none may be too long.
 fn expect_triangle(sides: [Int]) {
   if not sides.has(unmeasurable) { expect sides.all(side => side <= sides.sum() - side) }
 }
 
-fn along_line(a: Int, b: Int) -> Int { whole_units(a, b, F64((a - b).abs())) }
+fn units_apart(a: Int, b: Int) -> Int { whole_units(a, b, F64((a - b).abs())) }
 
-test "places that are too far apart for a float to be exact are refused" {
-  (middle, far) = ((1 << 55) + 3, (1 << 56) + 9)
-  expect_triangle([along_line(0, middle), along_line(middle, far), along_line(0, far)])
+fn in_thousandths(a: F64, b: F64) -> Int { whole_units(a, b, (a - b).abs() * 1000.0) }
 
-  var cover = Cover<Int>.new(3, along_line)
-  expect cover.add(0).outcome == :kept
-  expect cover.add(each(middle, far)) fails :out_of_range(unmeasurable)
+// ---- Rounding, and items that are 0 apart
+
+test "whole units round up and add one, except for up to a third of a unit between equal items" {
+  lengths = [0.0, -0.0, 1e-300, 0.1, 0.3, 0.4, 1.0, 1.5, 5.0]
+  expect lengths.map(length => whole_units("a", "a", length)) == [0, 0, 0, 0, 0, 2, 2, 3, 6]
+  expect lengths.map(length => whole_units("a", "b", length)) == [1, 1, 2, 2, 2, 2, 2, 3, 6]
+  expect whole_units("a", "a", 0.3333333333333333) == 0
+  expect whole_units("a", "a", 0.33333333333333337) == 2
+  expect whole_units("a", "b", F64(max_length)) == (1 << 48) + 1
+}
+
+data Place { latitude: F64, longitude: F64 }
+
+// The spherical law of cosines, by which a place can be 0.095 meters from itself.
+fn meters_by_cosines(a: Place, b: Place) -> Int {
+  (from, to) = (a.latitude.to_radians(), b.latitude.to_radians())
+  turn = (a.longitude - b.longitude).to_radians()
+  cosine = from.sin() * to.sin() + from.cos() * to.cos() * turn.cos()
+  whole_units(a, b, 6_371_000.0 * min(cosine, 1.0).acos())
+}
+
+test "places are kept and found again, though their formula puts some a little way from themselves" {
+  places = List.filled_by(90, degrees => Place { latitude: F64(degrees), longitude: 10.0 })
+  var cover = Cover<Place>.new(100, meters_by_cosines)
+  for place in places { expect cover.add(place).outcome == :kept }
+  for index, place in places {
+    expect cover.add(place).outcome == :covered(Nearest { index, distance: 0 })
+  }
+
+  expect cover.landmarks.map(landmark => landmark.count) == List.filled(90, 2)
+  expect cover.radius == 0
+}
+
+// ---- The triangle inequality
+
+test "whole units obey the triangle inequality where floats and plain rounding don't" {
+  var plain_breaks = 0
+  places = List.filled_by(30, tenths => F64(tenths) / 10.0)
+  for a in places {
+    for b in places {
+      for c in places {
+        expect in_thousandths(a, c) <= in_thousandths(a, b) + in_thousandths(b, c)
+        rounded = [(a, c), (a, b), (b, c)].map(((from, to)) => ((from - to).abs() * 1000.0).ceil())
+        if rounded[0] > rounded[1] + rounded[2] { plain_breaks += 1 }
+      }
+    }
+  }
+
+  expect plain_breaks > 0
 }
 
 // This is the README's example, which rounds several times in each length.
@@ -119,6 +164,22 @@ test "rough lengths give distances that a cover can rely on" (
   }
 }
 
+// ---- Lengths that are too long
+
+test "a length that can't be a distance is unmeasurable" {
+  length = each(F64(max_length) + 0.0625, -0.5, -0.1, F64(max_distance), F64.infinity(), 0.0 / 0.0)
+  expect whole_units("a", each("a", "b"), length) == unmeasurable
+}
+
+test "places that are too far apart for a float to be exact are refused" {
+  (middle, far) = ((1 << 55) + 3, (1 << 56) + 9)
+  expect_triangle([units_apart(0, middle), units_apart(middle, far), units_apart(0, far)])
+
+  var cover = Cover<Int>.new(3, units_apart)
+  expect cover.add(0).outcome == :kept
+  expect cover.add(each(middle, far)) fails :out_of_range(unmeasurable)
+}
+
 // Each place is near a multiple of 2^46, so lengths fall on either side of the longest.
 type Quarters = Int where -6 <= it <= 6
 type Nudge = Int where -2 <= it <= 2
@@ -129,7 +190,7 @@ test "accepted items are covered even if some are too far apart to measure" (
   places: [(Quarters, Nudge)],
 ) {
   merges = each(false, true)
-  var cover = Cover<Int>.new(limit, along_line), added = List<Int>()
+  var cover = Cover<Int>.new(limit, units_apart), added = List<Int>()
   for (quarters, nudge) in places {
     place = quarters * (1 << 46) + nudge
     _ = cover.add(place) catch _ { continue }
@@ -149,13 +210,13 @@ test "accepted items are covered even if some are too far apart to measure" (
 
     for landmark in cover.landmarks {
       expect 0 <= landmark.farthest.distance <= landmark.reach <= cover.radius
-      expect landmark.farthest.distance == along_line(landmark.farthest.item, landmark.item)
+      expect landmark.farthest.distance == units_apart(landmark.farthest.item, landmark.item)
     }
   }
 }
 
 test "a landmark that's too far away to measure gets an item refused, even beside another" {
-  var cover = Cover<Int>.new(2, along_line)
+  var cover = Cover<Int>.new(2, units_apart)
   for place in [0, -5, 100, 1 << 48] { _ = cover.add(place) }
   expect cover.landmarks.map(landmark => landmark.item) == [0, 1 << 48] and cover.radius > 5
   expect cover.nearest(-5) fails :out_of_range(unmeasurable)
@@ -164,7 +225,7 @@ test "a landmark that's too far away to measure gets an item refused, even besid
 
 test "a merge is refused if its farthest example is too far from the heir to measure" {
   sixteenth = 1 << 44
-  var cover = Cover<Int>.new(2, along_line)
+  var cover = Cover<Int>.new(2, units_apart)
   for place in [0, -6, 6, 15, 8] { _ = cover.add(place * sixteenth) }
 
   // The reach would fit, but -6 came before 15, and is 21 sixteenths of the longest length from it.
@@ -175,44 +236,14 @@ test "a merge is refused if its farthest example is too far from the heir to mea
   expect cover == before
 }
 
-// This stands for a length that's too long for just one pair, which takes more than a line.
-fn with_blind_spot(a: Int, b: Int) -> Int {
-  if (min(a, b), max(a, b)) == (-1, 30) { unmeasurable } else { (a - b).abs() }
-}
+// ---- NaNs
 
-test "a growth passes over a farthest example that it can't measure, but still reaches it" {
-  var cover = Cover<Int>.new(4, with_blind_spot)
-  for item in [0, -1, 100, 104, 109, 30, 12] { _ = cover.add(item) }
-  _ = cover.merge(1, 7)
-  expect cover.landmark(7)?.farthest.item == -1
-
-  // 12 is merged into 30, which is older than it, but newer than its example.
-  for item in [200, 300] { _ = cover.add(item) }
-  heir = cover.landmark(6) else panic("30 is still a landmark")
-  expect heir.count == 4 and heir.reach == 31 and cover.radius == 32
-  expect heir.farthest == Example { item: 12, number: 7, distance: 18 }
-}
-
-data Place { latitude: F64, longitude: F64 }
-
-// The spherical law of cosines, by which a place can be 0.095 meters from itself.
-fn meters_by_cosines(a: Place, b: Place) -> Int {
-  (from, to) = (a.latitude.to_radians(), b.latitude.to_radians())
-  turn = (a.longitude - b.longitude).to_radians()
-  cosine = from.sin() * to.sin() + from.cos() * to.cos() * turn.cos()
-  whole_units(a, b, 6_371_000.0 * min(cosine, 1.0).acos())
-}
-
-test "places are kept and found again, though their formula puts some a little way from themselves" {
-  places = List.filled_by(90, degrees => Place { latitude: F64(degrees), longitude: 10.0 })
-  var cover = Cover<Place>.new(100, meters_by_cosines)
-  for place in places { expect cover.add(place).outcome == :kept }
-  for index, place in places {
-    expect cover.add(place).outcome == :covered(Nearest { index, distance: 0 })
-  }
-
-  expect cover.landmarks.map(landmark => landmark.count) == List.filled(90, 2)
-  expect cover.radius == 0
+test "an item that isn't a number is refused, even if it comes first" {
+  var cover = Cover<F64>.new(3, in_thousandths)
+  expect cover.add(0.0 / 0.0) fails :not_zero_to_itself(unmeasurable)
+  expect cover.add(1.5).outcome == :kept
+  expect cover.add(0.0 / 0.0) fails :out_of_range(unmeasurable)
+  expect counts(cover) == [(1.5, 1)] and cover.seen == 1
 }
 
 data Weather { degrees: F64, humidity: F64 }
