@@ -4,35 +4,7 @@ import landmarks {
   BadDistance, BadMerge, Cover, Example, Landmark, Merge, Nearest, Outcome, Receipt, Witnesses,
 }
 import random
-
-const farthest = 1 << 60
-
-// A spot with a flaw is one that the distance function gives a bad answer for.
-type Flaw = negative | too_far | not_zero
-type Spot { x: Int, y: Int, flaw: Flaw? = none }
-type Metric = streets | chessboard | columns | tree
-
-fn measure(a: Spot, b: Spot, metric: Metric) -> Int {
-  across = (a.x - b.x).abs()
-  down = (a.y - b.y).abs()
-  apart = match metric {
-    :streets => across + down
-    :chessboard => max(across, down)
-    :columns => across
-    :tree => if a.x == b.x {
-      0
-    } else {
-      1 << (63 - u64.wrap(a.x ^ b.x).leading_zeros()).clamp(0, 61)
-    }
-  }
-
-  match a.flaw else b.flaw {
-    none => apart
-    some(:negative) => -1 - apart
-    some(:too_far) => farthest + 1 + apart
-    some(:not_zero) => farthest
-  }
-}
+import ./spots { Flaw, Metric, Spot, centers_needed, largest_distance, measure }
 
 data Member { spot: Spot, number: Int }
 
@@ -91,7 +63,10 @@ fn Model.add(edit self, spot: Spot) -> Receipt fails BadDistance {
 fn Model.place(edit self, member: Member) -> Outcome fails BadDistance {
   spot = member.spot
   if nearest_group(@groups, spot, @metric) is some(found) {
-    if found.distance < 0 or found.distance > farthest { fail :out_of_range(found.distance) }
+    if found.distance < 0 or found.distance > largest_distance {
+      fail :out_of_range(found.distance)
+    }
+
     if found.distance <= @radius {
       @groups[found.index].members.push(member)
       @groups[found.index].candidates.push(member)
@@ -152,19 +127,6 @@ fn Model.merge(edit self, departing: Int, heir: Int) -> Merge fails BadMerge {
   others = @groups.filter(each => each.number() != departing and each.number() != heir)
   @groups = (others + [home]).sorted_by(each => each.number())
   merge
-}
-
-// The fewest centers that cover some places on a line, wherever they're put.
-fn centers_needed(places: [Int], radius: Int) -> Int {
-  var needed = 0, covered_to = Int.min_value()
-  for place in places.sorted() {
-    if place > covered_to {
-      needed += 1
-      covered_to = place + 2 * radius
-    }
-  }
-
-  needed
 }
 
 type Answer = accepted(Receipt) | refused(BadDistance) | merged(Merge) | not_merged(BadMerge)
@@ -253,8 +215,8 @@ fn spreading_flow(seed: u64, size: Int, first_bits: Int, last_bits: Int) -> List
     }
 
     spots.push(Spot {
-      x: (from.x + rng.between(-reach, reach)).clamp(-farthest, farthest),
-      y: (from.y + rng.between(-reach, reach)).clamp(-farthest, farthest),
+      x: (from.x + rng.between(-reach, reach)).clamp(-largest_distance, largest_distance),
+      y: (from.y + rng.between(-reach, reach)).clamp(-largest_distance, largest_distance),
       flaw: if rng.chance(0.1) { rng.choice(Flaw.all) } else { none },
     })
   }
@@ -265,7 +227,17 @@ fn spreading_flow(seed: u64, size: Int, first_bits: Int, last_bits: Int) -> List
 type Limit = Int where 1 <= it <= 40
 type Bits = Int where 0 <= it <= 60
 
-test "a cover agrees with the model" (seed: u64, limit: Limit, a: Bits, b: Bits, metric: Metric) {
+// These are the distances that go on growing as a flow spreads.
+const wide_metrics: List<Metric> = [:streets, :chessboard, :columns, :tree_width]
+type WideMetric = Metric where wide_metrics.has(it)
+
+test "a cover agrees with the model" (
+  seed: u64,
+  limit: Limit,
+  a: Bits,
+  b: Bits,
+  metric: WideMetric,
+) {
   _ = checked_answers(limit, spreading_flow(seed, 30 + 3 * limit, min(a, b), max(a, b)), metric)
 }
 
@@ -274,7 +246,7 @@ test "a cover agrees with the model when the user merges too" (
   limit: Limit,
   a: Bits,
   b: Bits,
-  metric: Metric,
+  metric: WideMetric,
 ) {
   flow = spreading_flow(seed, 30 + 3 * limit, min(a, b), max(a, b))
   _ = checked_answers(limit, flow, metric, ~seed)
@@ -298,17 +270,19 @@ test "a cover agrees with the model around the largest distance" (
 
 test "a long flow agrees with the model, and has every kind of answer" {
   limit = each(1, 7, 150)
-  answers = checked_answers(limit, spreading_flow(1, 900, 0, 60), each(Metric.all))
+  answers = checked_answers(limit, spreading_flow(1, 900, 0, 60), each(wide_metrics))
   expect answers.count(answer => answer is :accepted(Receipt { outcome: :grew(_), .. })) >= 5
   expect answers.any(answer => answer is :accepted(Receipt { outcome: :kept, .. }))
   expect answers.any(answer => answer is :accepted(Receipt { outcome: :covered(_), .. }))
   expect answers.any(answer => answer is :refused(:not_zero_to_itself(_)))
   expect answers.any(answer => answer is :refused(:out_of_range(distance)) and distance < 0)
-  expect answers.any(answer => answer is :refused(:out_of_range(distance)) and distance > farthest)
+  expect answers.any(
+    answer => answer is :refused(:out_of_range(distance)) and distance > largest_distance
+  )
 }
 
 test "a long flow with merges agrees with the model, and has every kind of answer to one" {
-  answers = checked_answers(each(7, 40), spreading_flow(1, 900, 0, 60), each(Metric.all), 2)
+  answers = checked_answers(each(7, 40), spreading_flow(1, 900, 0, 60), each(wide_metrics), 2)
   expect answers.count(answer => answer is :accepted(Receipt { outcome: :grew(_), .. })) >= 5
   expect answers.any(answer => answer is :merged(merge) and merge.heir < merge.departing)
   expect answers.any(answer => answer is :merged(merge) and merge.heir > merge.departing)

@@ -1,22 +1,8 @@
 // Checks the rules in NOTES.md after every item and merge, against a list of all the items so far.
 import landmarks { Cover, Receipt }
+import ./spots { Metric, Spot, centers_needed, measure }
 
-type Spot { x: i8, y: i8 }
 type Limit = Int where 1 <= it <= 5
-type Metric = streets | chessboard | columns | same_or_not | tree
-
-// These include a distance at which different items are 0 apart, and two in which most pairs tie.
-fn measure(a: Spot, b: Spot, metric: Metric) -> Int {
-  across = (Int(a.x) - Int(b.x)).abs()
-  down = (Int(a.y) - Int(b.y)).abs()
-  match metric {
-    :streets => across + down
-    :chessboard => max(across, down)
-    :columns => across
-    :same_or_not => if a == b { 0 } else { 1 }
-    :tree => List.filled_by(8, level => (a.x >> level) != (b.x >> level)).count(differs => differs)
-  }
-}
 
 fn expect_rules(cover: Cover<Spot>, limit: Limit, seen: [Spot], metric: Metric) {
   kept = cover.landmarks
@@ -130,49 +116,48 @@ fn checked_cover(limit: Limit, items: [Spot], metric: Metric, merges: Bool = fal
   cover
 }
 
-test "the rules hold after every item" (limit: Limit, items: [Spot], metric: Metric) {
-  for merges in [false, true] { _ = checked_cover(limit, items, metric, merges) }
+// Spots are drawn from a small grid, so that they often repeat or tie.
+type Cell = (i8, i8)
+type GridMetric = Metric where it is not :tree_width
+
+fn spots_at(cells: [Cell]) -> List<Spot> { cells.map(((x, y)) => Spot { x, y }) }
+
+test "the rules hold after every item" (limit: Limit, cells: [Cell], metric: GridMetric) {
+  for merges in [false, true] { _ = checked_cover(limit, spots_at(cells), metric, merges) }
 }
 
 // Items that drift outward make the radius grow most often, and move old items' landmarks the most.
-test "the rules hold for items that drift outward" (limit: Limit, items: [Spot], metric: Metric) {
+test "the rules hold for items that drift outward" (
+  limit: Limit,
+  cells: [Cell],
+  metric: GridMetric,
+) {
   origin = Spot { x: 0, y: 0 }
-  drifting = items.sorted_by(item => measure(item, origin, metric))
+  drifting = spots_at(cells).sorted_by(item => measure(item, origin, metric))
   for merges in [false, true] { _ = checked_cover(limit, drifting, metric, merges) }
 }
 
-// The best radius on a line, where a landmark may be at any whole number. Each one covers as much
-// as it can, from the leftmost item that isn't covered yet.
+// The best radius on a line, where a landmark may be at any whole number.
 fn best_radius(limit: Limit, places: [Int]) -> Int {
   var radius = 0
-  loop {
-    var needed = 0, covered_to = Int.min_value()
-    for place in places.sorted() {
-      if place > covered_to {
-        needed += 1
-        covered_to = place + 2 * radius
-      }
-    }
-
-    if needed <= limit { return radius }
-    radius += 1
-  }
+  while centers_needed(places, radius) > limit { radius += 1 }
+  radius
 }
 
 fn expect_near_best(limit: Limit, items: [Spot]) {
-  best = best_radius(limit, items.map(item => Int(item.x)))
+  best = best_radius(limit, items.map(item => item.x))
   for merges in [false, true] {
     cover = checked_cover(limit, items, :columns, merges)
     expect cover.lower_bound() <= best <= cover.radius <= 8 * best
   }
 }
 
-test "the best radius is between the lower bound and the radius" (limit: Limit, items: [Spot]) {
-  expect_near_best(limit, items)
+test "the best radius is between the lower bound and the radius" (limit: Limit, cells: [Cell]) {
+  expect_near_best(limit, spots_at(cells))
 }
 
 test "every flow of five items among six places is near the best" {
-  places: [i8; 6] = [0, 1, 2, 4, 7, 16]
+  places = [0, 1, 2, 4, 7, 16]
   limit = each(1, 2, 3)
   for flow in 0..6.pow(5) {
     expect_near_best(limit, List.filled_by(5, at => Spot { x: places[flow / 6.pow(at) % 6], y: 0 }))
