@@ -1,5 +1,6 @@
 import random
 import system { FakeStdin }
+import /tests/filing { Files }
 
 fn lines_apart(a: Str, b: Str) -> Int { words_changed(Message(a), Message(b)) }
 
@@ -299,23 +300,17 @@ test "a landmark without the warning shares a word with every message under it" 
   seed: u64,
 ) {
   var rng = random.new(seed), cover = Cover<Message>.new(limit, words_changed)
-  var files = Map<Int, List<List<u8>>>()
+  var files = Files {}, lines = List<List<u8>>()
   for _ in 0..30 {
     size = rng.below(if rng.below(20) == 0 { 300 } else { 6 })
     line = List.filled_by(size, _ => "{rng.below(8)}").join(" ").into_bytes()
-    receipt = cover.add(Message(line))
-    files.get_or_insert(receipt.landmark, []).push(line)
-    if receipt.outcome is :grew(merges) {
-      for merge in merges {
-        moved = files.swap_remove(merge.departing) else []
-        files[merge.heir].append(moved)
-      }
-    }
+    files.follow_receipt(cover.add(Message(line)))
+    lines.push(line)
 
     for landmark in cover.landmarks {
       if describe(landmark).has(warning) { continue }
       shown = plain_words(landmark.item.line)
-      for hidden in files[landmark.number].map(filed => plain_words(filed)) {
+      for hidden in files.under[landmark.number].map(number => plain_words(lines[number - 1])) {
         expect hidden.any(word => shown.has(word)) or (hidden.is_empty() and shown.is_empty())
       }
     }

@@ -1,5 +1,6 @@
 // Checks the rules in NOTES.md after every item and merge, against a list of all the items so far.
-import landmarks { Cover, Receipt }
+import landmarks { Cover }
+import ./filing { Files }
 import ./spots { Metric, Spot, centers_needed, measure }
 
 type Limit = Int where 1 <= it <= 5
@@ -40,21 +41,6 @@ fn expect_forced(before: Cover<Spot>, after: Cover<Spot>, seen: [Spot], metric: 
   expect gaps.min() == witnesses.gap and 2 * witnesses.gap > before.radius
 }
 
-// What a user keeps: the numbers of the items that are filed under each landmark's number.
-type Files { under: Map<Int, List<Int>> = Map() }
-
-fn Files.follow(edit self, receipt: Receipt) {
-  @under.get_or_insert(receipt.landmark, []).push(receipt.number)
-  if receipt.outcome is :grew(merges) {
-    for merge in merges {
-      // A new item that's merged was filed straight under its heir.
-      moved = @under.swap_remove(merge.departing) else []
-      expect merge.count == if merge.departing == receipt.number { 1 } else { moved.size }
-      @under.get_or_insert(merge.heir, []).extend(moved)
-    }
-  }
-}
-
 fn expect_filed(cover: Cover<Spot>, files: Files, seen: [Spot], metric: Metric) {
   expect files.under.size == cover.landmarks.size
   for number, filed in files.under {
@@ -83,10 +69,7 @@ fn merge_all(edit cover: Cover<Spot>, edit files: Files, seen: [Spot], metric: M
         continue
       }
 
-      moved = files.under.swap_remove(merge.departing) else panic("a landmark had no files")
-      expect merge.count == moved.size
-      files.under[merge.heir].extend(moved)
-
+      files.follow_merge(merge)
       expect cover.radius == before.radius and cover.witnesses == before.witnesses
       expect_filed(cover, files, seen, metric)
       expect_rules(cover, cover.limit, seen, metric)
@@ -100,7 +83,7 @@ fn checked_cover(limit: Limit, items: [Spot], metric: Metric, merges: Bool = fal
     before = copy cover
     receipt = cover.add(item)
     expect receipt.number == index + 1
-    files.follow(receipt)
+    files.follow_receipt(receipt)
     expect_filed(cover, files, items, metric)
 
     if receipt.outcome is :grew(_) {
