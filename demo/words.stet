@@ -15,6 +15,9 @@ pub data Message {
 // Up to here, reading through a message's words is about as quick as looking words up in it.
 const max_short_words = 64
 
+// Looking words up only pays in a message that has at least this many times as many as the other.
+const min_lookup_ratio = 4
+
 pub fn Message.new(line: [u8]) -> Message {
   claim result.line == line and result.words.map(word => word.bytes) == line.words().remaining()
 
@@ -38,6 +41,10 @@ pub fn words_changed(a: Message, b: Message) -> Int {
 
 // The work grows with the square of the short message's length, and hardly with the long one's.
 // Returns none unless `long` is long enough for that to pay.
+//
+// Removing every word of `short` and adding every word of `long` would do. Pairing their words off,
+// in order, saves some of those changes: one for a word that's replaced, and two for one that's
+// kept. So "a b" to "x a y z" takes 2 + 4 changes, less 2 for keeping a and 1 for replacing b.
 fn changes_by_lookup(short: [Word], long: Message) -> Int? {
   claim if result == 0 { short == long.words }
   claim if result is some(changes) and share_no_word(short, long.words) {
@@ -45,40 +52,43 @@ fn changes_by_lookup(short: [Word], long: Message) -> Int? {
   }
 
   index = try long.index
-  if long.words.size < 4 * short.size { return none }
+  if long.words.size < min_lookup_ratio * short.size { return none }
 
-  // Removing every word and adding every other would do. Replacing a word saves one of those
-  // changes, and keeping one saves two. Entry n is how many of the long message's first words it
-  // takes to save n changes with the words that have been read.
-  too_many = long.words.size + 1
-  var needed = List.filled(2 * short.size + 1, too_many)
-  needed[0] = 0
+  // Entry n is the shortest prefix of `long` in which the words read so far can save n changes. The
+  // shortest is the best, since it leaves the most for the later words to pair with.
+  impossible = long.words.size + 1
+  var shortest_prefix = List.filled(2 * short.size + 1, impossible)
+  shortest_prefix[0] = 0
   for words_read, word in short {
+    // With no word to keep, each saves at most one change.
     invariant if share_no_word(short, long.words) {
-      every more in words_read + 1..needed.size { needed[more] == too_many }
+      every more in words_read + 1..shortest_prefix.size { shortest_prefix[more] == impossible }
     }
 
     start = index.partition_point(at => long.words[at].hash < word.hash)
     end = index.partition_point(at => long.words[at].hash <= word.hash)
     same_hash = index[start..end]
-    for saved in reverse 0..2 * words_read + 1 {
+
+    // This goes downward, so that a word never builds on its own saving.
+    for saving in reverse 0..2 * words_read + 1 {
       invariant if share_no_word(short, long.words) {
-        every more in words_read + 1..needed.size {
-          needed[more] == too_many or (more == words_read + 1 and saved < more)
+        every more in words_read + 1..shortest_prefix.size {
+          shortest_prefix[more] == impossible or (more == words_read + 1 and saving < more)
         }
       }
 
-      used = needed[saved]
-      needed[saved + 1] = min(needed[saved + 1], used + 1)
-      unused = same_hash[same_hash.partition_point(at => at < used)..]
-      if unused.first_where(at => long.words[at] == word) is some(next) {
-        needed[saved + 2] = min(needed[saved + 2], next + 1)
+      // The word is replaced by the first one after the prefix, or kept at its next place there.
+      prefix = shortest_prefix[saving]
+      shortest_prefix[saving + 1] = min(shortest_prefix[saving + 1], prefix + 1)
+      after_prefix = same_hash[same_hash.partition_point(at => at < prefix)..]
+      if after_prefix.first_where(at => long.words[at] == word) is some(kept_at) {
+        shortest_prefix[saving + 2] = min(shortest_prefix[saving + 2], kept_at + 1)
       }
     }
   }
 
-  most_saved = needed.find_last_where(used => used < too_many) else never
-  short.size + long.words.size - most_saved
+  best_saving = shortest_prefix.find_last_where(prefix => prefix < impossible) else never
+  short.size + long.words.size - best_saving
 }
 
 // The work grows with their length times the answer, so long messages are quick if they're similar.
@@ -111,15 +121,17 @@ fn changes_within(source: [Word], target: [Word], drift: Int) -> Int {
     var diagonal = costs[first]
     costs[first] = words_read + 1
     for at in first..min(words_read + drift + 1, target.size) {
-      invariant is_high_enough(diagonal, source, words_read, target, at)
+      // The entries up to `at` have taken in this word, and the others haven't yet.
+      invariant is_zero_only_if_same(diagonal, source, words_read, target, at)
       invariant every n in first..costs.size {
-        is_high_enough(
-          costs[n],
-          source,
-          if n <= at { words_read + 1 } else { words_read },
-          target,
-          n,
-        )
+        is_zero_only_if_same(costs[n], source, words_read + if n <= at { 1 } else { 0 }, target, n)
+      }
+
+      // With no word to keep, every word of the longer side costs a change.
+      invariant if share_no_word(source, target) {
+        diagonal >= max(words_read, at) and every n in first..costs.size {
+          costs[n] >= max(words_read + if n <= at { 1 } else { 0 }, n)
+        }
       }
 
       replacing = diagonal + if word == target[at] { 0 } else { 1 }
@@ -137,10 +149,15 @@ pub spec fn share_no_word(a: [Word], b: [Word]) -> Bool {
   }
 }
 
-// Whether this cost of turning the source's first `from` words into the target's first `to` is 0
-// only if they're the same, and counts every word of the longer if the messages share none.
-spec fn is_high_enough(cost: Int, source: [Word], from: Int, target: [Word], to: Int) -> Bool {
-  cost >= 0
-    and (cost > 0 or (from == to and every at in 0..from { source.get(at) == target.get(at) }))
-    and (cost >= max(from, to) or not share_no_word(source, target))
+// Whether this cost of turning the source's first `from` words into the target's first `to` is more
+// than 0, or is 0 and those words are the same.
+spec fn is_zero_only_if_same(
+  cost: Int,
+  source: [Word],
+  from: Int,
+  target: [Word],
+  to: Int,
+) -> Bool {
+  cost > 0
+    or (cost == 0 and from == to and every at in 0..from { source.get(at) == target.get(at) })
 }
