@@ -4,6 +4,7 @@
 import io
 import landmarks { Cover, Landmark }
 import printf
+import ./layout
 import ./words { Message, share_no_word, words_changed }
 
 fn main() {
@@ -20,19 +21,18 @@ fn report(cover: Cover<Message>) -> List<Text> {
 }
 
 fn describe(landmark: Landmark<Message>) -> List<Text> {
-  count = landmark.count.with_commas().pad_start(9)
-  var detail = "           reach {in_words(landmark.reach)}"
+  var reach = "reach {in_words(landmark.reach)}"
   if landmark.reach != 0 {
     example = printable(landmark.farthest.item.line)
-    detail.add(", farthest example {in_words(landmark.farthest.distance)} away: {example}")
+    reach.add(", farthest example {in_words(landmark.farthest.distance)} away: {example}")
   }
 
-  var lines: List<Text> = ["{count}  {printable(landmark.item.line)}", detail]
+  var details: List<Text> = [reach]
   if may_hide_other_kinds(landmark) {
-    lines.push("           may stand for messages that share no word with it")
+    details.push("may stand for messages that share no word with it")
   }
 
-  lines
+  layout.entry(landmark.count, printable(landmark.item.line), details)
 }
 
 // Two messages that share no word are as far apart as the longer one has words.

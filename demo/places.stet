@@ -2,6 +2,7 @@
 // around a few cities, but a rare one from anywhere else is still represented.
 import landmarks { Cover, Landmark, whole_units }
 import random
+import ./layout
 
 data Place { name: Text, latitude: F64, longitude: F64 }
 
@@ -56,7 +57,7 @@ fn Place.label(self) -> Text {
 
 // Distances are rounded up, so that a reach is never understated.
 fn describe(landmark: Landmark<Place>) -> List<Text> {
-  var detail = "           reach {landmark.reach.ceil_div(1000)} km"
+  var detail = "reach {landmark.reach.ceil_div(1000)} km"
   if landmark.reach != 0 {
     example = landmark.farthest
     detail.add(
@@ -64,7 +65,7 @@ fn describe(landmark: Landmark<Place>) -> List<Text> {
     )
   }
 
-  ["{landmark.count.with_commas().pad_start(9)}  {landmark.item.label()}", detail]
+  layout.entry(landmark.count, landmark.item.label(), [detail])
 }
 
 fn main() {
