@@ -7,7 +7,7 @@ must only panic explicitly
 
 part parts/adding, parts/counting, parts/searching, parts/growing, parts/rounding
 part spec/distances, spec/changes, spec/handover
-part proofs/handover
+part proofs/handover, proofs/rounding
 
 // The farthest that an item may be from its nearest landmark. The radius stays under 4 times this,
 // so it fits in an Int.

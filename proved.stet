@@ -1,10 +1,10 @@
 // The rules that are about several calls. This file is only here for its proofs.
 import ./landmarks {
   Cover, Example, Landmark, Limit, Merge, are_oldest_first, has_counted, home_after, inherited,
-  is_handed_over, max_distance, max_length, whole_units,
+  is_handed_over, max_distance,
 }
 
-part proofs/rounding, proofs/tallies
+part proofs/tallies
 
 // What a user can do to a cover. The items are Ints, which can stand for any others, since nothing
 // is known about the distance function.
@@ -222,35 +222,4 @@ pub proof fn no_choice_is_much_better(cover: Cover<Int>, centers: [Int], radius:
 
 spec fn center_for(item: Int, centers: [Int], radius: Int, distance: fn(Int, Int) -> Int) -> Int {
   centers.find_where(center => distance(item, center) <= radius) else centers.size
-}
-
-// An item's true length to itself is 0. A formula that's right to a third of a unit, and is never
-// negative, can't get it refused for being apart from itself.
-pub proof fn rough_length_to_itself_is_zero(item: Int, length: F64) {
-  require 0.0 <= length <= 1.0 / 3.0
-
-  claim whole_units(item, item, length) == 0
-}
-
-// If the float lengths among three items miss the triangle inequality by at most a unit, their
-// distances obey it.
-pub proof fn rounding_is_absorbed(a: Int, b: Int, c: Int, length: fn(Int, Int) -> F64) {
-  spec direct = length(a, c)
-  spec first_leg = length(a, b)
-  spec second_leg = length(b, c)
-
-  require 0.0 <= direct <= first_leg + second_leg + 1.0
-  require 0.0 <= first_leg <= F64(max_length), 0.0 <= second_leg <= F64(max_length)
-
-  claim whole_units(a, c, direct) <= whole_units(a, b, first_leg) + whole_units(b, c, second_leg)
-
-  // A leg whose distance is 0 is between equal items, so the other leg is the direct length.
-  first = whole_units(a, b, first_leg) - 1
-  second = whole_units(b, c, second_leg) - 1
-  if first >= 0 and second >= 0 {
-    most = first + second + 1
-    prove first_leg <= F64(first) and second_leg <= F64(second)
-    sums_keep_order(first_leg + second_leg, 1.0, F64(first + second), 1.0)
-    if direct > 0.0 { ceil_stays_under(direct, most) }
-  }
 }

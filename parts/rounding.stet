@@ -31,7 +31,3 @@ pub fn whole_units<Item: Equal>(a: Item, b: Item, length: F64) -> Int {
   units = length.ceil().to_int(1, max_length) else return unmeasurable
   units + 1
 }
-
-proof fn ceil_stays_in_range(length: F64) {
-  claim if 0.0 < length <= F64(max_length) { 1.0 <= length.ceil() <= F64(max_length) }
-}
