@@ -1,111 +1,110 @@
-// The rules that are about several calls. This file is only here for its proofs.
+// The rules that are about several calls: what holds after any flow, how often the radius can grow,
+// and how near it is to the best. This file is only here for its proofs, and its lemmas are in
+// proofs/filing.stet. The rules about a single call are claims on that call.
 import ./landmarks {
-  Cover, Example, Landmark, Limit, Merge, are_oldest_first, has_counted, home_after, inherited,
-  is_handed_over, max_distance,
+  Cover, Landmark, Limit, Merge, are_oldest_first, has_counted, home_after, inherited,
+  is_handed_over, max_distance, newcomer,
 }
 
-part proofs/tallies
+part proofs/filing
 
 // What a user can do to a cover. The items are Ints, which can stand for any others, since nothing
 // is known about the distance function.
 pub type Step = add(Int) | merge(Int, Int)
 
+// A cover, with the items that it has accepted, and the number that each of those is filed under.
+pub data Filing { cover: Cover<Int>, accepted: List<Int> = [], homes: List<Int> = [] }
+
 // Takes every step on a new cover, files each item under the landmark that it's told, and moves the
-// files as the merges say. Returns the cover, the items that weren't refused, and the number that
-// each of those ends up filed under.
-pub fn cover_flow(
-  limit: Limit,
-  flow: [Step],
-  take distance: fn(Int, Int) -> Int,
-) -> (Cover<Int>, List<Int>, List<Int>) {
-  spec cover = result.0
-  spec added = result.1
-  spec homes = result.2
+// files as the merges say.
+pub fn cover_flow(limit: Limit, flow: [Step], take distance: fn(Int, Int) -> Int) -> Filing {
   spec is_in_range = every a: Int {
     (old distance)(a, a) == 0 and every b: Int { 0 <= (old distance)(a, b) <= max_distance }
   }
 
-  claim if is_in_range { added == items_of(flow) }
+  claim if is_in_range { result.accepted == items_of(flow) }
 
   // These ask nothing of the distances to refused items, which may be nonsense.
-  claim if obeys_triangle_inequality_among(added, old distance) {
-    every item in added {
-      any landmark in cover.landmarks { (old distance)(item, landmark.item) <= cover.radius }
+  claim if obeys_triangle_inequality_among(result.accepted, old distance) {
+    every item in result.accepted {
+      any landmark in result.cover.landmarks {
+        (old distance)(item, landmark.item) <= result.cover.radius
+      }
     }
   }
 
-  claim if obeys_triangle_inequality_among(added, old distance) {
-    is_within_reach(added, homes, cover.landmarks, old distance)
+  claim if obeys_triangle_inequality_among(result.accepted, old distance) {
+    is_within_reach(result.accepted, result.homes, result.cover.landmarks, old distance)
   }
 
-  claim is_filed(added, homes, cover.landmarks)
+  claim is_filed(result.accepted, result.homes, result.cover.landmarks)
 
-  claim cover.landmarks.size <= limit
-  claim every landmark in cover.landmarks { added.has(landmark.item) }
-  claim cover.landmarks.sum(landmark => landmark.count) == added.size
-  claim if cover.witnesses is some(witnesses) {
-    every item in witnesses.items { added.has(item) }
+  claim result.cover.landmarks.size <= limit
+  claim every landmark in result.cover.landmarks { result.accepted.has(landmark.item) }
+  claim result.cover.landmarks.sum(landmark => landmark.count) == result.accepted.size
+  claim if result.cover.witnesses is some(witnesses) {
+    every item in witnesses.items { result.accepted.has(item) }
   }
 
-  var so_far = Cover<Int>.new(limit, distance), accepted = List<Int>(), files = List<Int>()
+  var filing = Filing { cover: Cover<Int>.new(limit, distance) }
   for step in flow {
-    invariant so_far.seen == accepted.size and is_filed(accepted, files, so_far.landmarks)
-    invariant if obeys_triangle_inequality_among(accepted, so_far.distance) {
-      is_within_reach(accepted, files, so_far.landmarks, so_far.distance)
+    invariant is_up_to_date(filing)
+
+    match step {
+      :add(item) => filing.add(item)
+      :merge(departing, heir) => filing.merge(departing, heir)
     }
-
-    spec before = so_far
-    item = match step {
-      :add(item) => item
-      :merge(departing, heir) => {
-        merge = so_far.merge(departing, heir) catch _ { continue }
-        proof merging_keeps_files(
-          accepted,
-          files,
-          before.landmarks,
-          so_far.landmarks,
-          [merge],
-          so_far.distance,
-        )
-
-        move_files(edit files, [merge])
-        continue
-      }
-    }
-
-    receipt = so_far.add(item) catch _ { continue }
-    spec itself = Example { item, number: receipt.number, distance: 0 }
-    spec lone = Landmark { item, number: receipt.number, count: 1, reach: 0, farthest: itself }
-    proof {
-      if receipt.outcome is :covered(found) {
-        counting_keeps_files(
-          accepted, files, item, before.landmarks, so_far.landmarks, found.index, so_far.distance,
-        )
-      } else {
-        keeping_keeps_files(accepted, files, lone, before.landmarks, so_far.distance)
-        if receipt.outcome is :grew(merges) {
-          merging_keeps_files(
-            accepted + [item],
-            files + [lone.number],
-            before.landmarks + [lone],
-            so_far.landmarks,
-            merges,
-            so_far.distance,
-          )
-
-          // Filing the item straight under its heir comes to the same as moving it there.
-          prove (files + [receipt.landmark]).map(home => home_after(home, merges))
-            == (files + [lone.number]).map(home => home_after(home, merges))
-        }
-      }
-    }
-
-    accepted.push(item)
-    files.push(receipt.landmark)
-    if receipt.outcome is :grew(merges) { move_files(edit files, merges) }
   }
 
-  (so_far, accepted, files)
+  filing
+}
+
+fn Filing.add(edit self, item: Int) {
+  proved require is_up_to_date(self)
+
+  claim is_up_to_date(self)
+
+  spec before = @cover.landmarks
+  receipt = @cover.add(item) catch _ { return }
+  spec lone = newcomer(item, receipt.number)
+  proof {
+    if receipt.outcome is :covered(found) {
+      counting_keeps_files(
+        @accepted, @homes, item, before, @cover.landmarks, found.index, @cover.distance,
+      )
+    } else {
+      keeping_keeps_files(@accepted, @homes, lone, before, @cover.distance)
+      if receipt.outcome is :grew(merges) {
+        merging_keeps_files(
+          @accepted + [item],
+          @homes + [lone.number],
+          before + [lone],
+          @cover.landmarks,
+          merges,
+          @cover.distance,
+        )
+
+        // Filing the item straight under its heir comes to the same as moving it there.
+        prove (@homes + [receipt.landmark]).map(home => home_after(home, merges))
+          == (@homes + [lone.number]).map(home => home_after(home, merges))
+      }
+    }
+  }
+
+  @accepted.push(item)
+  @homes.push(receipt.landmark)
+  if receipt.outcome is :grew(merges) { move_files(edit @homes, merges) }
+}
+
+fn Filing.merge(edit self, departing: Int, heir: Int) {
+  proved require is_up_to_date(self)
+
+  claim is_up_to_date(self)
+
+  spec before = @cover.landmarks
+  merge = @cover.merge(departing, heir) catch _ { return }
+  proof merging_keeps_files(@accepted, @homes, before, @cover.landmarks, [merge], @cover.distance)
+  move_files(edit @homes, [merge])
 }
 
 fn move_files(edit homes: List<Int>, merges: [Merge]) {
@@ -114,6 +113,16 @@ fn move_files(edit homes: List<Int>, merges: [Merge]) {
   for merge in merges {
     homes = homes.map(home => if home == merge.departing { merge.heir } else { home })
   }
+}
+
+// Whether the files agree with the cover, as they do after every step.
+spec fn is_up_to_date(filing: Filing) -> Bool {
+  Filing { cover, accepted, homes } = filing
+  cover.seen == accepted.size
+    and is_filed(accepted, homes, cover.landmarks)
+    and if obeys_triangle_inequality_among(accepted, cover.distance) {
+      is_within_reach(accepted, homes, cover.landmarks, cover.distance)
+    }
 }
 
 spec fn items_of(flow: [Step]) -> [Int] {

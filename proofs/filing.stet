@@ -1,4 +1,5 @@
-// Each thing that `add` does keeps every item filed under a landmark, and within its reach.
+// Counting an item, keeping it and merging landmarks each leave every item filed under a landmark,
+// and within its reach. The lemma about merging serves both a growth and a user's own `merge`.
 
 part of proved
 
