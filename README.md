@@ -27,7 +27,7 @@ fn main() {
   }
 }
 ```
-```
+```text
 20 stands for 6, all within 4
 90 stands for 1, all within 0
 -40 stands for 1, all within 0
@@ -64,13 +64,23 @@ Only items that are `==` can be 0 apart, and your formula has to treat those ali
 **An item that holds a NaN isn't equal to itself, so pass only the part that your formula reads,** such as its coordinates or its temperature. Otherwise a NaN in any other field keeps the item from being 0 from itself, and `add` won't keep it.
 
 ```stet
-import acme/landmarks { whole_units }
+import acme/landmarks { Cover, whole_units }
 
 data Point { x: F64, y: F64 }  // in meters
 
 fn millimeters_apart(a: Point, b: Point) -> Int {
   whole_units(a, b, (a.x - b.x).hypot(a.y - b.y) * 1000.0)
 }
+
+fn main() {
+  var cover = Cover<Point>.new(1, millimeters_apart)
+  _ = cover.add(Point { x: 0.0, y: 0.0 })
+  _ = cover.add(Point { x: 3.0, y: 4.0 })
+  Console.print("everything is within {cover.radius} mm")
+}
+```
+```text
+everything is within 5001 mm
 ```
 
 ### Keeping a label or a total
@@ -101,7 +111,7 @@ fn main() {
   }
 }
 ```
-```
+```text
 #1 has a total of 60
 #5 has a total of 90
 #6 has a total of 200
@@ -134,7 +144,7 @@ fn main() {
   Console.print("{cover.landmarks.map(landmark => landmark.item)} at radius {cover.radius}")
 }
 ```
-```
+```text
 #2 gave 2 items to #1
 refused: no landmark has the number 2
 refused: the landmarks are 100 apart, so the heir's reach would pass the radius

@@ -6,8 +6,29 @@ package=$PWD
 work=$(mktemp -d)
 trap 'rm -rf "$work"' EXIT
 
-# Prints the README's nth block of code.
-block() { awk -v n="$1" '/^```/ { fences++; next } fences == 2 * n - 1' "$package/README.md"; }
+# Takes a heading of the README and a language, and prints that section's block in that language.
+block_under() {
+  awk -v heading="$1" -v fence="\`\`\`$2" '
+    /^#+ / { section = $0; sub(/^#+ /, "", section) }
+    /^```/ { is_wanted = section == heading && $0 == fence; next }
+    is_wanted
+  ' "$package/README.md"
+}
+
+# Releases the example under this heading, which has to print what the README shows.
+checked=0
+check_example() {
+  echo "The example under \"$1\":"
+  block_under "$1" stet > src/main.stet
+  stet release > released.txt 2>&1 || { cat released.txt; exit 1; }
+
+  # The user's release doesn't have to prove the package's claims, which takes many seconds.
+  if grep 'claims which prove a guard' released.txt; then exit 1; fi
+
+  out/main > printed.txt
+  block_under "$1" text | diff - printed.txt
+  checked=$((checked + 1))
+}
 
 cd "$work"
 stet new app tool empty
@@ -19,38 +40,10 @@ cat added.txt
 grep -q 'has 1 call of `panic`\.' added.txt
 if grep -q 'unproved guard' added.txt; then exit 1; fi
 
-block 1 > src/main.stet
-stet release > released.txt 2>&1
-cat released.txt
+check_example "Using it"
+check_example "The distance function"
+check_example "Keeping a label or a total"
+check_example "Merging two landmarks yourself"
 
-# Their release doesn't have to prove the package's claims, which takes many seconds.
-if grep -q 'claims which prove a guard' released.txt; then exit 1; fi
-
-out/main > printed.txt
-block 2 | diff - printed.txt
-
-block 3 | sed 's/{ whole_units }/{ Cover, whole_units }/' > src/main.stet
-cat >> src/main.stet <<'END'
-
-fn main() {
-  var cover = Cover<Point>.new(1, millimeters_apart)
-  _ = cover.add(Point { x: 0.0, y: 0.0 })
-  _ = cover.add(Point { x: 3.0, y: 4.0 })
-  Console.print("{cover.radius}")
-}
-END
-
-stet release
-test "$(out/main)" = 5001
-
-block 4 > src/main.stet
-stet release
-out/main > printed.txt
-block 5 | diff - printed.txt
-
-block 6 > src/main.stet
-stet release > released.txt 2>&1
-cat released.txt
-if grep -q 'claims which prove a guard' released.txt; then exit 1; fi
-out/main > printed.txt
-block 7 | diff - printed.txt
+# A new example needs a line above.
+test "$checked" = "$(grep -c '^```stet' "$package/README.md")"
