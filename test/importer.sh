@@ -40,8 +40,8 @@ cat added.txt
 grep -q 'has 1 call of `panic`\.' added.txt
 if grep -q 'unproved guard' added.txt; then exit 1; fi
 
-check_example "Using it"
-check_example "The distance function"
+check_example "Getting started"
+check_example "Float lengths"
 check_example "Keeping a label or a total"
 check_example "Merging two landmarks yourself"
 
