@@ -179,7 +179,9 @@ pub fn Cover.add(edit self, item: Item) -> Receipt fails BadDistance {
   to_itself = measure(item, item, @distance)
   if to_itself != 0 { fail :not_zero_to_itself(to_itself) }
 
-  if @landmarks.size < @limit { @keep(item) } else { @grow_for(item, nearest else never) }
+  number = checked_sum(@seen, 1)
+  if @landmarks.size < @limit { return @keep(item, number) }
+  @grow_for(item, number, nearest else never)
 }
 
 // Merges the landmark whose number is `departing` into the one whose number is `heir`, as a growth

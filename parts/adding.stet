@@ -13,22 +13,22 @@ fn Cover.count_under(edit self, nearest: Nearest, item: Item) -> Receipt {
   Receipt { number: @seen, landmark: home.number, outcome: :covered(nearest) }
 }
 
-fn Cover.keep(edit self, item: Item) -> Receipt {
-  proved require @landmarks.size < @limit
+fn Cover.keep(edit self, item: Item, number: Int) -> Receipt {
+  proved require @landmarks.size < @limit, number == @seen + 1
   proved require @distance(item, item) == 0, not covers(@landmarks, @radius, item, @distance)
 
-  add_to_count(edit @seen, 1)
-  @landmarks.push(lone_landmark(item, @seen))
-  Receipt { number: @seen, landmark: @seen, outcome: :kept }
+  @seen = number
+  @landmarks.push(lone_landmark(item, number))
+  Receipt { number, landmark: number, outcome: :kept }
 }
 
-fn Cover.grow_for(edit self, item: Item, nearest: Nearest) -> Receipt {
+fn Cover.grow_for(edit self, item: Item, number: Int, nearest: Nearest) -> Receipt {
   require @radius < nearest.distance <= max_distance
-  proved require @landmarks.size == @limit
+  proved require @landmarks.size == @limit, number == @seen + 1
   proved require @distance(item, item) == 0, is_nearest(nearest, @landmarks, item, @distance)
 
-  add_to_count(edit @seen, 1)
-  crowd = @landmarks + [lone_landmark(item, @seen)]
+  @seen = number
+  crowd = @landmarks + [lone_landmark(item, number)]
   gap = smallest_gap(@landmarks, nearest.distance, @distance)
   largest_reach = crowd.map(landmark => landmark.reach).max() else never
   radius = grown_radius(@radius, gap, largest_reach)
@@ -40,6 +40,7 @@ fn Cover.grow_for(edit self, item: Item, nearest: Nearest) -> Receipt {
   @radius = radius
   @witnesses = Witnesses { items: crowd.map(landmark => landmark.item), gap }
 
-  landmark = if merges.last() is some(last) and last.departing == @seen { last.heir } else { @seen }
-  Receipt { number: @seen, landmark, outcome: :grew(merges) }
+  // The new item is the last in the crowd, so if it departed, its merge is the last.
+  home = if merges.last() is some(last) and last.departing == number { last.heir } else { number }
+  Receipt { number, landmark: home, outcome: :grew(merges) }
 }
